@@ -1,0 +1,17 @@
+# Notes
+
+## Open questions about the spec
+- **Which route is "the obvious one"?** We take the shortest of the routes that cross the fewest
+  faces: two faces if the walls are neighbors, and three if they face each other. An "unexpected"
+  route crosses more faces than that.
+- **Which faces are "allowed"?** Those that are glass. The four walls always are. A tank may have
+  an open top or a floor of sand, and its sheet says so.
+- **Does a line that just touches a corner leave its faces?** We say no, since a gecko could walk it.
+
+## What must always hold
+1. No walk over the glass is shorter than the key's answer, and lengths are compared exactly.
+2. A straight line that leaves its unfolded faces never counts.
+3. The gecko never sets foot on a face that isn't glass.
+4. Every puzzle has a surprise: one route wins outright, and it beats the obvious one.
+5. On a beginner's sheet, the answer is a whole number.
+6. The sheet gives all the measurements that a pupil needs, and the key answers that same puzzle.
