@@ -1,0 +1,124 @@
+// Draws tanks and spots at random, and keeps one where an unexpected route beats the obvious one.
+import random
+import ./line { never_leaves, stays_on_faces }
+import ./routes { is_sequence }
+import ./tank { Face, Scene, Spot, Style, Tank, is_glass }
+import ./unfolding { Unfolding, unfold }
+
+// `face_count` is how many faces the winning route crosses. The sides of the tank are in cm.
+pub table Level | face_count: Int | shortest_side: Int | longest_side: Int | title: Str {
+  beginner      | 3               | 10                 | 30                | "Beginner"
+  intermediate  | 4               | 15                 | 45                | "Intermediate"
+  expert        | 5               | 18                 | 60                | "Expert"
+}
+
+pub type Puzzle {
+  pub readonly level: Level,
+  pub readonly scene: Scene,
+  pub readonly winner: Unfolding,
+  pub readonly obvious: Unfolding,
+  pub readonly beaten: List<Unfolding>,  // Every route but the winner, with the shortest first.
+}
+
+// What a pupil and a teacher can rely on.
+pub spec fn Puzzle.is_sound(self) -> Bool {
+  never_leaves(@winner)
+    and (every panel in @winner.panels { is_glass(@scene.tank.style, panel.face) })
+    and (every route in @beaten { never_leaves(route) })
+    and @beaten.has(@obvious)
+    and (every route in @beaten { @obvious.panels.size <= route.panels.size })
+    and @obvious.panels.size < @winner.panels.size
+    and @winner.panels.size == @level.face_count
+}
+
+// Returns the length of a line, if it's a whole number.
+pub fn whole_length(line: Unfolding) -> Int? {
+  claim if result is some(length) { length * length == line.squared_length() }
+
+  root = line.squared_length().isqrt()
+  if root * root == line.squared_length() { root } else { none }
+}
+
+// Returns true if √longer ≥ √shorter + 1. Both sides are squared twice, to keep it exact.
+fn saves_a_centimeter(shorter: Int, longer: Int) -> Bool {
+  slack = longer - shorter - 1
+  slack >= 0 and slack * slack >= 4 * shorter
+}
+
+// Returns none unless the scene makes a good puzzle at this level.
+pub fn Puzzle.of(scene: Scene, level: Level) -> Puzzle? {
+  claim if result is some(puzzle) {
+    puzzle.level == level and puzzle.scene == scene and puzzle.is_sound()
+  }
+
+  claim if result is some(puzzle) and level == :beginner { whole_length(puzzle.winner) is not none }
+  claim if result is some(puzzle) {
+    puzzle.winner.squared_length() < puzzle.obvious.squared_length()
+  }
+
+  // The winner is shorter than any other line that counts.
+  claim every faces: List<Face> {
+    if result is some(puzzle)
+        and is_sequence(scene, faces)
+        and stays_on_faces(unfold(scene, faces)) {
+      unfold(scene, faces) == puzzle.winner
+        or puzzle.winner.squared_length() < unfold(scene, faces).squared_length()
+    }
+  }
+
+  ranked = routes.routes(scene)
+  [winner, runner_up, ..] = ranked else return none
+  if winner.panels.size != level.face_count { return none }
+  if winner.squared_length() == runner_up.squared_length() { return none }
+  if level == :beginner and whole_length(winner) is none { return none }
+
+  // Of the routes over the fewest faces, this finds the first, which is the shortest.
+  obvious = ranked.min_by(route => route.panels.size) else panic("there are two routes at least")
+  if not saves_a_centimeter(winner.squared_length(), obvious.squared_length()) { return none }
+
+  Puzzle { level, scene, winner, obvious, beaten: copy ranked[1..] }
+}
+
+// Returns the puzzle that a seed stands for at this level.
+pub fn make(level: Level, seed: Int) -> Puzzle {
+  claim Puzzle.of(result.scene, level) == result
+
+  var rng = random.stream(seed, Int(level))
+
+  // The style is settled first, or the search would favor the one that has the most puzzles.
+  style = Style.all[rng.below(Style.all.size)]
+  loop {
+    if Puzzle.of(draw_scene(edit rng, level, style), level) is some(puzzle) { return puzzle }
+  }
+}
+
+fn draw_scene(edit rng: random.Rng, level: Level, style: Style) -> Scene {
+  length = rng.between(level.shortest_side, level.longest_side)
+  depth = rng.between(level.shortest_side, level.longest_side)
+  height = rng.between(level.shortest_side, level.longest_side)
+  tank = Tank { length, depth, height, style }
+
+  walls = rng.sample([Face.left, :right, :front, :back], 2)
+  gecko = draw_spot(edit rng, level, tank, walls[0])
+  cricket = draw_spot(edit rng, level, tank, walls[1])
+  Scene { tank, gecko, cricket }  // allow(slow-guard): its loop is over just the six faces
+}
+
+// An animal keeps this far from the edges, so that a picture shows which wall it's on.
+const margin = 2
+
+fn draw_spot(edit rng: random.Rng, level: Level, tank: Tank, wall: Face) -> Spot {
+  width = if wall.axis == :x { tank.depth } else { tank.length }
+  along = draw_offset(edit rng, level, width)
+  tank.spot(wall, along, up: draw_offset(edit rng, level, tank.height))
+}
+
+fn draw_offset(edit rng: random.Rng, level: Level, span: Int) -> Int {
+  // Five faces only win when both animals are near an edge, which even draws would seldom hit.
+  if level == :expert and rng.chance(0.5) {
+    inset = rng.between(margin, margin + 2)
+    return if rng.chance(0.5) { inset } else { span - inset }
+  }
+
+  rng.between(margin, span - margin)
+}
