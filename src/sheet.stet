@@ -2,12 +2,25 @@
 import markup
 import vectors { vec2 }
 import ./page
+import ./perspective
 import ./puzzle { Puzzle }
-import ./svg { Font, Pen }
+import ./svg { Font, Frame, Pen }
 import ./tank { Scene }
 
 pub fn draw(puzzle: Puzzle, seed: Int) -> Text {
-  body = Html.join([story(puzzle.scene), questions(puzzle), squared_paper(top: 756.0)])
+  view = perspective.choose_view(puzzle.scene, Frame {
+    left: 84.0,
+    top: 246.0,
+    width: 376.0,
+    height: 348.0,
+  })
+
+  body = Html.join([
+    story(puzzle.scene),
+    view.draw(puzzle.scene),
+    questions(puzzle),
+    squared_paper(top: 756.0),
+  ])
 
   page.finish("The Gecko's Shortest Walk", puzzle.level, seed, body)
 }

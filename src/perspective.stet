@@ -1,0 +1,126 @@
+// Draws the tank in perspective, as glass that the far edges show through.
+import markup
+import vectors { vec2, vec3 }
+import ./shapes { Xyz }
+import ./svg { Fit, Frame, Pen, Xy }
+import ./tank { Face, Scene, Tank, is_glass }
+
+// Looks at the center of the tank, from in front, above and to one side.
+type Camera { eye: Xyz, right: Xyz, up: Xyz, forward: Xyz }
+
+// `turn` is how many degrees it stands to the right, and `tilt` how many it looks down.
+fn Camera.new(tank: Tank, turn: F64, tilt: F64) -> Camera {
+  (yaw, pitch) = (turn.to_radians(), tilt.to_radians())
+  forward = vec3(-yaw.sin() * pitch.cos(), yaw.cos() * pitch.cos(), -pitch.sin())
+  right = vec3(yaw.cos(), yaw.sin(), 0.0)
+  center = shapes.center(tank)
+  Camera {
+    eye: center - forward * (5.0 * center.length()),
+    right,
+    up: right.cross(forward),
+    forward,
+  }
+}
+
+fn Camera.project(self, point: Xyz) -> Xy {
+  ray = point - @eye
+  vec2(ray.dot(@right), ray.dot(@up)) / ray.dot(@forward)
+}
+
+pub type View { tank: Tank, camera: Camera, fit: Fit }
+
+fn View.new(tank: Tank, camera: Camera, frame: Frame) -> View {
+  corners = shapes.face_corners(tank, :floor) + shapes.face_corners(tank, :lid)
+  View { tank, camera, fit: frame.fit(corners.map(corner => camera.project(corner))) }
+}
+
+fn View.to_page(self, point: Xyz) -> Xy { @fit.to_page(@camera.project(point)) }
+
+// Returns true if the camera sees the outside of a face, and false if it looks through the tank at
+// it.
+fn View.is_near(self, face: Face) -> Bool {
+  middle = shapes.center(@tank) + shapes.toward(@tank, face)
+  (@camera.eye - middle).dot(shapes.outward(face)) > 0.0
+}
+
+// Tries a few angles, and returns the one that best keeps the animals apart and off other edges.
+pub fn choose_view(scene: Scene, frame: Frame) -> View {
+  var views = List<View>()
+  for turn in [36.0, -36.0, 30.0, -30.0, 44.0, -44.0] {
+    for tilt in [22.0, 28.0] {
+      views.push(View(scene.tank, Camera(scene.tank, turn, tilt), frame))
+    }
+  }
+
+  views.max_by(view => view.clearance(scene)) else panic("there are twelve views")
+}
+
+// Returns how near an animal comes, in pixels, to something that would confuse the picture.
+fn View.clearance(self, scene: Scene) -> F64 {
+  (gecko, cricket) = (shapes.xyz(scene.gecko.point), shapes.xyz(scene.cricket.point))
+  var least = (@to_page(gecko) - @to_page(cricket)).length() / 5.0
+  for spot in [scene.gecko, scene.cricket] {
+    at = @to_page(shapes.xyz(spot.point))
+    for edge in shapes.edges(@tank) {
+      if edge.faces.has(spot.wall) { continue }
+      (from, to) = (@to_page(edge.from), @to_page(edge.to))
+      nearest = ((at - from).dot(to - from) / (to - from).length_squared()).clamp(0.0, 1.0)
+      least = min(least, (from.mix(to, nearest) - at).length())
+    }
+  }
+
+  least
+}
+
+// Draws the measured tank. What's far is drawn first, so that the near glass tints it.
+pub fn View.draw(self, scene: Scene) -> Html {
+  var drawn: Html = ""
+  for is_near in [false, true] {
+    for face in Face.all {
+      if @is_near(face) == is_near { drawn.add(@pane(scene, face)) }
+    }
+
+    drawn.add(@edges(is_near))
+  }
+
+  drawn.add(@measures())
+  drawn
+}
+
+fn View.pane(self, scene: Scene, face: Face) -> Html {
+  corners = shapes.face_corners(@tank, face).map(corner => @to_page(corner))
+  if is_glass(scene.tank.style, face) { return svg.fill(corners, "#9fd3e6", opacity: 0.16) }
+  if face == :floor { svg.fill(corners, "#ecd9a8", opacity: 0.8) } else { "" }
+}
+
+fn View.edges(self, is_near: Bool) -> Html {
+  pen = if is_near { Pen { width: 1.6 } } else { Pen { color: "#8fa3ad" } }
+  var drawn: Html = ""
+  for edge in shapes.edges(@tank) {
+    if edge.faces.any(face => @is_near(face)) == is_near {
+      drawn.add(svg.stroke([@to_page(edge.from), @to_page(edge.to)], pen))
+    }
+  }
+
+  drawn
+}
+
+// Measures three edges of the outline, and names the two near walls on the way.
+fn View.measures(self) -> Html {
+  side: Face = if @is_near(:right) { :right } else { :left }
+  Html.join([
+    @measure(:front, :floor, "front: {@tank.length} cm"),
+    @measure(side, :floor, "{side.name}: {@tank.depth} cm"),
+    @measure(:front, side.opposite(), "height: {@tank.height} cm"),
+  ])
+}
+
+fn View.measure(self, a: Face, b: Face, words: Str) -> Html {
+  edge = shapes.edge(@tank, a, b)
+  svg.measure(
+    @to_page(edge.from),
+    @to_page(edge.to),
+    inside: @to_page(shapes.center(@tank)),
+    words: words,
+  )
+}
