@@ -1,9 +1,12 @@
 // Draws the tank in perspective, as glass that the far edges show through.
 import markup
+import random
 import vectors { vec2, vec3 }
+import ./animals { Animal }
 import ./shapes { Xyz }
-import ./svg { Fit, Frame, Pen, Xy }
-import ./tank { Face, Scene, Tank, is_glass }
+import ./svg { Fit, Font, Frame, Pen, Xy }
+import ./tank { Face, Scene, Spot, Tank, is_glass }
+import ./unfolding
 
 // Looks at the center of the tank, from in front, above and to one side.
 type Camera { eye: Xyz, right: Xyz, up: Xyz, forward: Xyz }
@@ -43,7 +46,7 @@ fn View.is_near(self, face: Face) -> Bool {
   (@camera.eye - middle).dot(shapes.outward(face)) > 0.0
 }
 
-// Tries a few angles, and returns the one that best keeps the animals apart and off other edges.
+// Tries a few angles, and returns the one that shows the animals most clearly.
 pub fn choose_view(scene: Scene, frame: Frame) -> View {
   var views = List<View>()
   for turn in [36.0, -36.0, 30.0, -30.0, 44.0, -44.0] {
@@ -52,7 +55,12 @@ pub fn choose_view(scene: Scene, frame: Frame) -> View {
     }
   }
 
-  views.max_by(view => view.clearance(scene)) else panic("there are twelve views")
+  views.max_by(view => view.clearance(scene) + 8.0 * F64(view.near_animals(scene)))
+    else panic("there are twelve views")
+}
+
+fn View.near_animals(self, scene: Scene) -> Int {
+  Animal.all.count(animal => @is_near(animal.spot(scene).wall))
 }
 
 // Returns how near an animal comes, in pixels, to something that would confuse the picture.
@@ -81,6 +89,11 @@ pub fn View.draw(self, scene: Scene) -> Html {
     }
 
     drawn.add(@edges(is_near))
+    for animal in Animal.all {
+      if @is_near(animal.spot(scene).wall) == is_near {
+        drawn.add(@animal(animal, animal.spot(scene)))
+      }
+    }
   }
 
   drawn.add(@measures())
@@ -89,8 +102,42 @@ pub fn View.draw(self, scene: Scene) -> Html {
 
 fn View.pane(self, scene: Scene, face: Face) -> Html {
   corners = shapes.face_corners(@tank, face).map(corner => @to_page(corner))
-  if is_glass(scene.tank.style, face) { return svg.fill(corners, "#9fd3e6", opacity: 0.16) }
-  if face == :floor { svg.fill(corners, "#ecd9a8", opacity: 0.8) } else { "" }
+  if Animal.all.first_where(animal => animal.spot(scene).wall == face) is some(animal) {
+    return svg.fill(corners, animal.tint, opacity: 0.38)
+  }
+
+  if is_glass(@tank.style, face) {
+    return svg.fill(corners, "#9fd3e6", opacity: if face.is_wall() { 0.12 } else { 0.3 })
+  }
+
+  if face == :floor { @sand(corners) } else { @no_lid() }
+}
+
+fn View.sand(self, corners: [Xy]) -> Html {
+  var drawn = svg.fill(corners, "#e3d3a8", opacity: 0.8), rng = random.new(0)
+  for _ in 0..160 {
+    (x, y) = (rng.float() * F64(@tank.length), rng.float() * F64(@tank.depth))
+    grain = @to_page(vec3(x, y, 0.0))
+    drawn.add(svg.stroke([grain, grain], Pen { color: "#a8905a", width: 1.6 }))
+  }
+
+  drawn
+}
+
+fn View.no_lid(self) -> Html {
+  rim = shapes.edge(@tank, :back, :lid)
+  (from, to) = (@to_page(rim.from), @to_page(rim.to))
+  font = Font { size: 13.0, color: svg.faint_ink }
+  svg.text_along(from.mix(to, 0.5) - vec2(0.0, 12.0), to - from, "no lid", font)
+}
+
+fn View.animal(self, animal: Animal, spot: Spot) -> Html {
+  wall = unfolding.upright(@tank, spot.wall)
+  animal.draw(
+    wall,
+    wall.place(@tank, spot.point),
+    point => @to_page(shapes.fold(@tank, wall, point)),
+  )
 }
 
 fn View.edges(self, is_near: Bool) -> Html {

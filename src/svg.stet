@@ -58,6 +58,20 @@ pub fn fill(corners: [Xy], color: Str, opacity: F64 = 1.0) -> Html {
     """
 }
 
+pub fn dot(at: Xy, radius: F64, color: Str) -> Html {
+  """
+    <circle cx="{number(at.x)}" cy="{number(at.y)}" r="{number(radius)}" fill="{color}" stroke="white"/>\n
+    """
+}
+
+// Draws a picture with its origin at `at`, and with these steps as its units of x and y.
+pub fn placed(picture: Html, at: Xy, x_step: Xy, y_step: Xy) -> Html {
+  matrix = [x_step.x, x_step.y, y_step.x, y_step.y, at.x, at.y].map(n => n.to_fixed(3)).join(" ")
+  """
+    <g transform="matrix({matrix})">{picture}</g>\n
+    """
+}
+
 pub fn text(at: Xy, words: Str, font: Font = Font {}) -> Html {
   weight = if font.is_bold { "bold" } else { "normal" }
   """

@@ -1,0 +1,52 @@
+// The gecko and the cricket, drawn from above, as they cling to their walls.
+import markup
+import vectors { vec2 }
+import ./shapes
+import ./svg { Xy }
+import ./tank { Scene, Spot }
+import ./unfolding { Flat, Panel }
+
+// `tint` is the color of its wall, and `most_pixels` limits its length on the page.
+pub table Animal | color: Str | tint: Str | most_pixels: F64 {
+  gecko          | "#2b8a3e"  | "#a9e0a0" | 84.0
+  cricket        | "#8a4b14"  | "#f7c98b" | 54.0
+}
+
+pub fn Animal.spot(self, scene: Scene) -> Spot {
+  match self {
+    :gecko => scene.gecko
+    :cricket => scene.cricket
+  }
+}
+
+// Each picture has its nose at (0, 0) and its tail at (100, 0).
+const gecko_picture: Html = embed "gecko.svg"
+const cricket_picture: Html = embed "cricket.svg"
+
+// Returns the step from an animal's nose to its tail. It points at the middle of the wall and is
+// shorter than half of either side, so that the whole animal is on its wall.
+fn body(wall: Panel, nose: Flat) -> Xy {
+  (low, high) = (shapes.xy(wall.low), shapes.xy(wall.high))
+  inward = (low.mix(high, 0.5) - shapes.xy(nose)).normalize() else vec2(0.0, -1.0)
+  inward * (0.48 * min(high.x - low.x, high.y - low.y))
+}
+
+// Draws the animal with a dot at its nose, which is the point that's measured.
+pub fn Animal.draw(self, wall: Panel, nose: Flat, to_page: fn(Xy) -> Xy) -> Html {
+  tail = body(wall, nose)
+  at = to_page(shapes.xy(nose))
+  along = (to_page(shapes.xy(nose) + tail) - at) / 100.0
+  across = (to_page(shapes.xy(nose) + tail.perpendicular()) - at) / 100.0
+
+  // On a large wall, a full-grown animal would hide the lines around it.
+  shrink = min(1.0, @most_pixels / (100.0 * max(along.length(), across.length())))
+  picture = if self == :gecko { gecko_picture } else { cricket_picture }
+  Html.join([svg.placed(picture, at, along * shrink, across * shrink), svg.dot(at, 2.6, svg.ink)])
+}
+
+test "an animal's tail is on its wall, wherever its nose is" {
+  wall = unfolding.upright(tank.Tank { length: 12, depth: 9, height: 6 }, :front)
+  nose = Flat { x: each(1..12), y: each(1..6) }
+  tail = shapes.xy(nose) + body(wall, nose)
+  expect 0.0 < tail.x < 12.0 and 0.0 < tail.y < 6.0
+}
