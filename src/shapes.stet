@@ -56,6 +56,12 @@ pub fn edges(tank: Tank) -> List<Edge> {
   found
 }
 
+// Returns a panel's corners, counterclockwise from the southwest.
+pub fn corners(panel: Panel) -> List<Xy> {
+  (low, high) = (xy(panel.low), xy(panel.high))
+  [low, vec2(high.x, low.y), high, vec2(low.x, high.y)]
+}
+
 // Folds a point of a panel back up onto the tank.
 pub fn fold(tank: Tank, panel: Panel, point: Xy) -> Xyz {
   offset = point - xy(panel.low).mix(xy(panel.high), 0.5)

@@ -6,6 +6,7 @@ import ./perspective
 import ./puzzle { Puzzle }
 import ./svg { Font, Frame, Pen }
 import ./tank { Scene }
+import ./wall_card
 
 pub fn draw(puzzle: Puzzle, seed: Int) -> Text {
   view = perspective.choose_view(puzzle.scene, Frame {
@@ -18,6 +19,18 @@ pub fn draw(puzzle: Puzzle, seed: Int) -> Text {
   body = Html.join([
     story(puzzle.scene),
     view.draw(puzzle.scene),
+    wall_card.draw(:gecko, puzzle.scene, Frame {
+      left: 510.0,
+      top: 220.0,
+      width: 236.0,
+      height: 204.0,
+    }),
+    wall_card.draw(:cricket, puzzle.scene, Frame {
+      left: 510.0,
+      top: 432.0,
+      width: 236.0,
+      height: 204.0,
+    }),
     questions(puzzle),
     squared_paper(top: 756.0),
   ])
@@ -27,7 +40,7 @@ pub fn draw(puzzle: Puzzle, seed: Int) -> Text {
 
 fn story(scene: Scene) -> Html {
   lines: List<Text> = [
-    "A gecko wants to reach a cricket without leaving the glass. The cricket sits still.",
+    "A gecko wants to reach a cricket without leaving the glass. Measure from nose to nose.",
     page.describe_tank(scene.tank),
     page.describe_style(scene.tank.style),
     page.describe_spot("gecko", scene.tank, scene.gecko),
