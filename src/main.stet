@@ -1,5 +1,6 @@
 import cli
 import io
+import ./key
 import ./puzzle { Level }
 import ./sheet
 
@@ -13,6 +14,7 @@ data Options {
 
 type Page =
   | sheet  // the pupil's page, with the measured tank
+  | key    // the answers to the sheet with the same level and seed
 
 Options is cli.Cli {
   page as "COMMAND", level as "-l --level", seed as "-s --seed", out as "-o --out"
@@ -23,6 +25,7 @@ fn main() -> u8 {
   made = puzzle.make(options.level, options.seed)
   drawing = match options.page {
     :sheet => sheet.draw(made, options.seed)
+    :key => key.draw(made, options.seed)
   }
 
   io.save_or_print(options.out?.path(), add => add(drawing)) catch e {

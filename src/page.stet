@@ -2,11 +2,14 @@
 import markup
 import vectors { vec2 }
 import ./puzzle { Level }
-import ./svg { Font, Pen }
+import ./svg { Font, Frame, Pen }
 import ./tank { Face, Spot, Style, Tank }
 
 pub const left = 48.0
 pub const right = svg.page_width - left
+
+// The tank is the same size on both pages, so that it's given the same view.
+pub fn tank_frame(top: F64) -> Frame { Frame { left: 84.0, top, width: 370.0, height: 340.0 } }
 
 // Returns a whole SVG file. Its heading has the level and the seed, which pair a sheet with its
 // key.

@@ -6,7 +6,7 @@ import ./animals { Animal }
 import ./shapes { Xyz }
 import ./svg { Fit, Font, Frame, Pen, Xy }
 import ./tank { Face, Scene, Spot, Tank, is_glass }
-import ./unfolding
+import ./unfolding { Unfolding }
 
 // Looks at the center of the tank, from in front, above and to one side.
 type Camera { eye: Xyz, right: Xyz, up: Xyz, forward: Xyz }
@@ -55,7 +55,7 @@ pub fn choose_view(scene: Scene, frame: Frame) -> View {
     }
   }
 
-  views.max_by(view => view.clearance(scene) + 8.0 * F64(view.near_animals(scene)))
+  views.max_by(view => view.clearance(scene) + 14.0 * F64(view.near_animals(scene)))
     else panic("there are twelve views")
 }
 
@@ -97,6 +97,18 @@ pub fn View.draw(self, scene: Scene) -> Html {
   }
 
   drawn.add(@measures())
+  drawn
+}
+
+// Draws a route over the tank. It's dashed where it's seen through the glass.
+pub fn View.route(self, route: Unfolding, pen: Pen) -> Html {
+  var drawn: Html = ""
+  for leg in shapes.legs(@tank, route) {
+    ends = [@to_page(leg.from), @to_page(leg.to)]
+    drawn.add(svg.stroke(ends, if @is_near(leg.face) { pen } else { Pen { ..pen, dashes: "4 6" } }))
+    for end in ends { drawn.add(svg.dot(end, pen.width + 0.6, pen.color)) }
+  }
+
   drawn
 }
 

@@ -1,8 +1,9 @@
 // The exact geometry as floats, for drawing. Nothing here has a say in an answer.
 import vectors { Vec3, vec2, vec3 }
+import ./line
 import ./svg { Xy }
 import ./tank { Face, Point, Tank }
-import ./unfolding { Flat, Panel }
+import ./unfolding { Flat, Panel, Unfolding }
 
 pub type Xyz = Vec3<F64>
 
@@ -69,4 +70,24 @@ pub fn fold(tank: Tank, panel: Panel, point: Xy) -> Xyz {
     + toward(tank, panel.face)
     + outward(panel.east) * offset.x
     + outward(panel.north) * offset.y
+}
+
+// The part of a route that's on one face.
+pub data Leg { face: Face, from: Xyz, to: Xyz }
+
+// Folds a route's straight line back up onto the tank.
+pub fn legs(tank: Tank, route: Unfolding) -> List<Leg> {
+  (start, end) = (xy(route.start), xy(route.end))
+  var stops: List<Xy> = [start]
+  for i in 1..route.panels.size {
+    at = line.crossing(route, route.panels[i - 1], route.panels[i])
+      else panic("a route crosses every hinge")
+    stops.push(start.mix(end, F64(at.part) / F64(at.whole)))
+  }
+
+  stops.push(end)
+  List.filled_by(route.panels.size, i => {
+    panel = route.panels[i]
+    Leg { face: panel.face, from: fold(tank, panel, stops[i]), to: fold(tank, panel, stops[i + 1]) }
+  })
 }

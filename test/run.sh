@@ -5,7 +5,9 @@ set -e
 
 for level in beginner intermediate expert; do
   for seed in -9223372036854775808 0 1 2 3 4 5 6 7 8 9223372036854775807; do
-    "$PROGRAM" sheet --level "$level" --seed="$seed" --out "sheet-$level$seed.svg"
+    for page in sheet key; do
+      "$PROGRAM" "$page" --level "$level" --seed="$seed" --out "$page-$level$seed.svg"
+    done
   done
 done
 
