@@ -6,10 +6,11 @@ import ./svg { Xy }
 import ./tank { Scene, Spot }
 import ./unfolding { Flat, Panel }
 
-// `tint` is the color of its wall, and `most_pixels` limits its length on the page.
-pub table Animal | color: Str | tint: Str | most_pixels: F64 {
-  gecko          | "#2b8a3e"  | "#a9e0a0" | 84.0
-  cricket        | "#8a4b14"  | "#f7c98b" | 54.0
+// Its wall is `tint` where that's seen through, and `pale` where it's solid. `most_pixels` limits
+// its length on the page.
+pub table Animal | color: Str | tint: Str | pale: Str | most_pixels: F64 {
+  gecko          | "#2b8a3e"  | "#a9e0a0" | "#d8f1d4" | 84.0
+  cricket        | "#8a4b14"  | "#f7c98b" | "#fbe7cb" | 54.0
 }
 
 pub fn Animal.spot(self, scene: Scene) -> Spot {

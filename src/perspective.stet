@@ -71,9 +71,7 @@ fn View.clearance(self, scene: Scene) -> F64 {
     at = @to_page(shapes.xyz(spot.point))
     for edge in shapes.edges(@tank) {
       if edge.faces.has(spot.wall) { continue }
-      (from, to) = (@to_page(edge.from), @to_page(edge.to))
-      nearest = ((at - from).dot(to - from) / (to - from).length_squared()).clamp(0.0, 1.0)
-      least = min(least, (from.mix(to, nearest) - at).length())
+      least = min(least, shapes.distance_to_segment(at, @to_page(edge.from), @to_page(edge.to)))
     }
   }
 

@@ -11,6 +11,12 @@ pub fn xy(flat: Flat) -> Xy { vec2(F64(flat.x), F64(flat.y)) }
 
 pub fn xyz(point: Point) -> Xyz { vec3(F64(point.x), F64(point.y), F64(point.z)) }
 
+pub fn distance_to_segment(point: Xy, from: Xy, to: Xy) -> F64 {
+  if from == to { return (point - from).length() }
+  nearest = ((point - from).dot(to - from) / (to - from).length_squared()).clamp(0.0, 1.0)
+  (from.mix(to, nearest) - point).length()
+}
+
 pub fn center(tank: Tank) -> Xyz {
   vec3(F64(tank.length), F64(tank.depth), F64(tank.height)) / 2.0
 }

@@ -79,6 +79,13 @@ pub fn text(at: Xy, words: Str, font: Font = Font {}) -> Html {
     """
 }
 
+// Puts a white edge behind some text, so that it can be read on top of other things.
+pub fn with_halo(words: Html) -> Html {
+  """
+    <g stroke="white" stroke-width="3.5">{words}</g>{words}
+    """
+}
+
 // Writes words parallel to a line, centered on `at`, and never upside down.
 pub fn text_along(at: Xy, direction: Xy, words: Str, font: Font) -> Html {
   is_steep = direction.x.abs() < 0.2 * direction.y.abs()

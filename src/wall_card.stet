@@ -39,7 +39,7 @@ pub fn draw(animal: Animal, scene: Scene, frame: Frame) -> Html {
       "The {spot.wall.title}, from outside",
       Font { size: 13.0, color: animal.color, is_bold: true, anchor: :middle },
     ),
-    svg.fill(outline, animal.tint, opacity: 0.45),
+    svg.fill(outline, animal.pale),
     svg.stroke(outline + [outline[0]], Pen { width: 1.2 }),
     svg.stroke([on_side, at, on_level], Pen { dashes: "2 3" }),
     svg.measure(corner, on_level, room.center(), "{tank.distance(spot.point, side)} cm"),
