@@ -3,7 +3,7 @@ import markup
 import random
 import vectors { vec2, vec3 }
 import ./animals { Animal }
-import ./shapes { Xyz }
+import ./shapes { Leg, Xyz }
 import ./svg { Fit, Font, Frame, Pen, Xy }
 import ./tank { Face, Scene, Spot, Tank, is_glass }
 import ./unfolding { Unfolding }
@@ -46,21 +46,35 @@ fn View.is_near(self, face: Face) -> Bool {
   (@camera.eye - middle).dot(shapes.outward(face)) > 0.0
 }
 
-// Tries a few angles, and returns the one that shows the animals most clearly.
-pub fn choose_view(scene: Scene, frame: Frame) -> View {
+// Tries a range of angles, and returns the one that shows the animals and their route most clearly.
+pub fn choose_view(scene: Scene, route: Unfolding, frame: Frame) -> View {
   var views = List<View>()
-  for turn in [36.0, -36.0, 30.0, -30.0, 44.0, -44.0] {
-    for tilt in [22.0, 28.0] {
+  for turn in [36.0, -36.0, 28.0, -28.0, 44.0, -44.0, 54.0, -54.0] {
+    for tilt in [22.0, 28.0, 35.0] {
       views.push(View(scene.tank, Camera(scene.tank, turn, tilt), frame))
     }
   }
 
-  views.max_by(view => view.clearance(scene) + 14.0 * F64(view.near_animals(scene)))
-    else panic("there are twelve views")
+  legs = shapes.legs(scene.tank, route)
+  views.max_by(view => view.clarity(scene, legs)) else panic("the list of angles isn't empty")
 }
 
-fn View.near_animals(self, scene: Scene) -> Int {
-  Animal.all.count(animal => @is_near(animal.spot(scene).wall))
+// Each term is from 0 to 1. The weights were chosen by eye.
+fn View.clarity(self, scene: Scene, legs: [Leg]) -> F64 {
+  var end_on = 0.0, doubling_back = 0.0
+  for i, leg in legs {
+    end_on = max(end_on, (leg.to - leg.from).normalize_or_zero().dot(@camera.forward).pow(2.0))
+    if i > 0 {
+      doubling_back = max(doubling_back, -@direction(legs[i - 1]).dot(@direction(leg)))
+    }
+  }
+
+  near_share = F64(legs.count(leg => @is_near(leg.face))) / F64(legs.size)
+  min(@clearance(scene) / 24.0, 1.0) + 0.6 * near_share - end_on - doubling_back.pow(4.0)
+}
+
+fn View.direction(self, leg: Leg) -> Xy {
+  (@to_page(leg.to) - @to_page(leg.from)).normalize_or_zero()
 }
 
 // Returns how near an animal comes, in pixels, to something that would confuse the picture.

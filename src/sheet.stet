@@ -9,7 +9,7 @@ import ./tank { Scene }
 import ./wall_card
 
 pub fn draw(puzzle: Puzzle, seed: Int) -> Text {
-  view = perspective.choose_view(puzzle.scene, Frame {
+  view = perspective.choose_view(puzzle.scene, puzzle.winner, Frame {
     left: 84.0,
     top: 246.0,
     width: 376.0,
