@@ -55,7 +55,7 @@ fn questions(puzzle: Puzzle) -> Html {
   Html.join([
     question(
       668.0,
-      "1.  How long is the best walk that crosses only {puzzle.obvious.panels.size} faces?",
+      "1.  How long is the best walk that crosses only {puzzle.obvious.panels.size} faces? A square root will do.",
     ),
     question(700.0, "2.  Another walk is shorter. How long is the shortest of all? {hint}"),
     svg.text(
