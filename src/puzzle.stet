@@ -1,7 +1,7 @@
 // Draws tanks and spots at random, and keeps one where an unexpected route beats the obvious one.
 import random
 import ./line { never_leaves, stays_on_faces }
-import ./routes { is_sequence }
+import ./routes { is_sequence, is_unfolding_of }
 import ./tank { Face, Scene, Spot, Style, Tank, is_glass }
 import ./unfolding { Unfolding, unfold }
 
@@ -22,11 +22,11 @@ pub type Puzzle {
 
 // What a pupil and a teacher can rely on.
 pub spec fn Puzzle.is_sound(self) -> Bool {
-  never_leaves(@winner)
+  is_unfolding_of(@scene, @winner)
+    and never_leaves(@winner)
     and (every panel in @winner.panels { is_glass(@scene.tank.style, panel.face) })
-    and (every route in @beaten { never_leaves(route) })
+    and (every route in @beaten { is_unfolding_of(@scene, route) and never_leaves(route) })
     and @beaten.has(@obvious)
-    and (every route in @beaten { @obvious.panels.size <= route.panels.size })
     and @obvious.panels.size < @winner.panels.size
     and @winner.panels.size == @level.face_count
 }
@@ -63,6 +63,17 @@ pub fn Puzzle.of(scene: Scene, level: Level) -> Puzzle? {
         and stays_on_faces(unfold(scene, faces)) {
       unfold(scene, faces) == puzzle.winner
         or puzzle.winner.squared_length() < unfold(scene, faces).squared_length()
+    }
+  }
+
+  // No line that counts crosses fewer faces than the obvious one, or as few and is shorter.
+  claim every faces: List<Face> {
+    if result is some(puzzle)
+        and is_sequence(scene, faces)
+        and stays_on_faces(unfold(scene, faces)) {
+      puzzle.obvious.panels.size < faces.size
+        or (puzzle.obvious.panels.size == faces.size
+          and puzzle.obvious.squared_length() <= unfold(scene, faces).squared_length())
     }
   }
 

@@ -62,9 +62,13 @@ pub fn sequences(scene: Scene) -> List<List<Face>> {
   completions(scene, [scene.gecko.wall])
 }
 
+pub spec fn is_unfolding_of(scene: Scene, line: Unfolding) -> Bool {
+  any faces: List<Face> { is_sequence(scene, faces) and line == unfold(scene, faces) }
+}
+
 // Returns the unfoldings whose lines count, with the shortest first.
 pub fn routes(scene: Scene) -> List<Unfolding> {
-  claim every route in result { never_leaves(route) }
+  claim every route in result { is_unfolding_of(scene, route) and never_leaves(route) }
   claim every route in result, panel in route.panels { is_glass(scene.tank.style, panel.face) }
   claim every faces: List<Face> {
     if is_sequence(scene, faces) and stays_on_faces(unfold(scene, faces)) {
