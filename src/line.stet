@@ -59,7 +59,10 @@ pub fn stays_on_faces(line: Unfolding) -> Bool {
   if not reaches(line, entry, line.panels[0]) { return false }
 
   for i in 1..line.panels.size {
+    // The line has reached this panel,
     invariant is_on(line, entry.part, entry.whole, line.panels[i - 1])
+
+    // and it hasn't left the faces on its way here.
     invariant is_covered_until(line, entry)
 
     exit = crossing(line, line.panels[i - 1], line.panels[i]) else return false
@@ -97,6 +100,8 @@ proof fn covers_further(line: Unfolding, panel: Panel, entry: Fraction, exit: Fr
     }
   } by {
     stays_between(line.start.x, line.end.x, panel.low.x, panel.high.x, entry, exit, part, whole)
+
+    // The same argument holds from south to north.
     stays_between(line.start.y, line.end.y, panel.low.y, panel.high.y, entry, exit, part, whole)
   }
 }

@@ -34,7 +34,6 @@ fn completions(scene: Scene, so_far: [Face]) -> List<List<Face>> {
 
   var found = List<List<Face>>()
   for at, next in Face.all {
-    invariant every faces in found { is_sequence(scene, faces) }
     invariant every faces: List<Face> {
       if is_sequence(scene, faces) and begins_with(faces, so_far) and Int(faces[so_far.size]) < at {
         found.has(faces)
