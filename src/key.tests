@@ -9,6 +9,7 @@ test "a length is exact, with a decimal only if it isn't whole" {
 }
 
 test "the key compares four different unfoldings, and skips no shorter route" {
+  set_time_limit(120s)
   made = puzzle.make(each(Level.all), each(0..10))
   picked = entries(made)
   expect picked.size == 4

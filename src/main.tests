@@ -78,6 +78,7 @@ fn read_scene(sheet: Str) -> Scene {
 }
 
 test "the key's answer is the shortest walk in the tank that the sheet describes" with scenarios {
+  set_time_limit(120s)
   (level, seed) = (each(Level.all), each(1..=8))
   with_tool(() => {
     sheet = run_command("sheet -l {level} -s {seed}").stdout

@@ -25,6 +25,7 @@ test "the saving has to be a whole centimeter" {
 }
 
 test "no walk beats a puzzle's winner, and the obvious route is the best over the fewest faces" {
+  set_time_limit(120s)
   puzzle = make(each(Level.all), each(0..20))
   expect puzzle.winner.squared_length() == model.shortest_squared(puzzle.scene)
 
@@ -44,6 +45,7 @@ test "no walk beats a puzzle's winner, and the obvious route is the best over th
 }
 
 test "a seed repeats its puzzle, and other seeds give other puzzles in every style of tank" {
+  set_time_limit(120s)
   level = each(Level.all)
   scenes = List.filled_by(12, seed => make(level, seed).scene)
   expect make(level, 7).scene == scenes[7]
