@@ -15,3 +15,13 @@
 4. Every puzzle has a surprise: one route wins outright, and it beats the obvious one.
 5. On a beginner's sheet, the answer is a whole number.
 6. The sheet gives all the measurements that a pupil needs, and the key answers that same puzzle.
+
+## Other rules
+- The seed chooses whether the tank is all glass, has no lid or has a sand floor, each as often.
+- The animals sit on two different walls, never on the floor or the lid. Their noses are a whole
+  number of centimeters from each edge, and 2 cm at least. The glass has no thickness.
+- If several routes tie for the obvious one, the key calls the first that it tried obvious.
+- The key's unfoldings are the winner, the obvious route, the best of the other routes and the
+  shortest line that doesn't count. If there's none of one of the last two kinds, it shows two of
+  the other.
+- `--out` replaces a file that's already there.
