@@ -1,5 +1,5 @@
 import ./model
-import ./samples { dudeney, neighbors }
+import ./samples { dudeney, editions, neighbors }
 
 test "a surprise over three faces is a beginner's puzzle only if its length is whole" {
   tank = Tank { length: 20, depth: 15, height: 10 }
@@ -51,4 +51,10 @@ test "a seed repeats its puzzle, and other seeds give other puzzles in every sty
   expect make(level, 7).scene == scenes[7]
   expect scenes.all(scene => scenes.count(other => other == scene) == 1)
   expect Style.all.all(style => scenes.any(scene => scene.tank.style == style))
+}
+
+test "a seed still gives the puzzle that was printed for it" {
+  set_time_limit(120s)
+  edition = each(editions())
+  expect make(edition.level, edition.seed).scene == edition.scene
 }
