@@ -90,7 +90,8 @@ pub fn Puzzle.of(scene: Scene, level: Level) -> Puzzle? {
   Puzzle { level, scene, winner, obvious, beaten: copy ranked[1..] }
 }
 
-// Returns the puzzle that a seed stands for at this level.
+// Returns the puzzle that a seed stands for at this level. Sheets in print rely on it, so neither
+// the order of the draws nor the test of a good puzzle may change.
 pub fn make(level: Level, seed: Int) -> Puzzle {
   claim Puzzle.of(result.scene, level) == result
 
@@ -104,9 +105,9 @@ pub fn make(level: Level, seed: Int) -> Puzzle {
 }
 
 fn draw_scene(edit rng: random.Rng, level: Level, style: Style) -> Scene {
-  length = rng.between(level.shortest_side, level.longest_side)
-  depth = rng.between(level.shortest_side, level.longest_side)
-  height = rng.between(level.shortest_side, level.longest_side)
+  length = draw_between(edit rng, level.shortest_side, level.longest_side)
+  depth = draw_between(edit rng, level.shortest_side, level.longest_side)
+  height = draw_between(edit rng, level.shortest_side, level.longest_side)
   tank = Tank { length, depth, height, style }
 
   walls = rng.sample([Face.left, :right, :front, :back], 2)
@@ -126,10 +127,18 @@ fn draw_spot(edit rng: random.Rng, level: Level, tank: Tank, wall: Face) -> Spot
 
 fn draw_offset(edit rng: random.Rng, level: Level, span: Int) -> Int {
   // Five faces only win when both animals are near an edge, which even draws would seldom hit.
-  if level == :expert and rng.chance(0.5) {
-    inset = rng.between(margin, margin + 2)
-    return if rng.chance(0.5) { inset } else { span - inset }
+  if level == :expert and toss(edit rng) {
+    inset = draw_between(edit rng, margin, margin + 2)
+    return if toss(edit rng) { inset } else { span - inset }
   }
 
-  rng.between(margin, span - margin)
+  draw_between(edit rng, margin, span - margin)
 }
+
+// `random` promises that `below`, `float` and `sample` give the same numbers in its later releases.
+// It doesn't promise that of `between` or `chance`, so these two stand in for them.
+fn draw_between(edit rng: random.Rng, low: Int, high: Int) -> Int {
+  low + rng.below(high - low + 1)
+}
+
+fn toss(edit rng: random.Rng) -> Bool { rng.float() < 0.5 }
