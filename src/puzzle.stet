@@ -28,7 +28,11 @@ pub spec fn Puzzle.is_sound(self) -> Bool {
     and (every route in @beaten { is_unfolding_of(@scene, route) and never_leaves(route) })
     and @beaten.has(@obvious)
     and @obvious.panels.size < @winner.panels.size
-    and @winner.panels.size == @level.face_count
+    and @winner.panels.size == match @level {
+      :beginner => 3
+      :intermediate => 4
+      :expert => 5
+    }
 }
 
 // Returns the length of a line, if it's a whole number.
@@ -39,9 +43,34 @@ pub fn whole_length(line: Unfolding) -> Int? {
   if root * root == line.squared_length() { root } else { none }
 }
 
+// Returns true if √longer ≥ √shorter + 1, said without roots: add 1 to any fraction that's at most
+// √shorter, and it's at most √longer.
+spec fn is_a_centimeter_less(shorter: Int, longer: Int) -> Bool {
+  every part: Int, whole: Int {
+    if part >= 0 and whole > 0 and part * part <= shorter * whole * whole {
+      (part + whole) * (part + whole) <= longer * whole * whole
+    }
+  }
+}
+
 // Returns true if √longer ≥ √shorter + 1. Both sides are squared twice, to keep it exact.
 fn saves_a_centimeter(shorter: Int, longer: Int) -> Bool {
+  claim if result { is_a_centimeter_less(shorter, longer) }
+
   slack = longer - shorter - 1
+
+  // The slack has to cover the middle term of (part + whole)².
+  prove every part: Int, whole: Int {
+    if whole > 0
+        and part * part <= shorter * whole * whole
+        and slack >= 0
+        and slack * slack >= 4 * shorter {
+      2 * part <= slack * whole
+    }
+  } by {
+    prove (2 * part) * (2 * part) <= (slack * whole) * (slack * whole)
+  }
+
   slack >= 0 and slack * slack >= 4 * shorter
 }
 
@@ -54,6 +83,7 @@ pub fn Puzzle.of(scene: Scene, level: Level) -> Puzzle? {
   claim if result is some(puzzle) and level == :beginner { whole_length(puzzle.winner) is not none }
   claim if result is some(puzzle) {
     puzzle.winner.squared_length() < puzzle.obvious.squared_length()
+      and is_a_centimeter_less(puzzle.winner.squared_length(), puzzle.obvious.squared_length())
   }
 
   // The winner is shorter than any other line that counts.
@@ -90,10 +120,29 @@ pub fn Puzzle.of(scene: Scene, level: Level) -> Puzzle? {
   Puzzle { level, scene, winner, obvious, beaten: copy ranked[1..] }
 }
 
+// Returns true if the tank is of the level's size, and both noses are 2 cm or more from every edge.
+// It spells out its numbers, so that a slip in `Level` or `margin` can't change it too.
+spec fn suits(scene: Scene, level: Level) -> Bool {
+  (shortest, longest) = match level {
+    :beginner => (10, 30)
+    :intermediate => (15, 45)
+    :expert => (18, 60)
+  }
+
+  (every face: Face { shortest <= scene.tank.span(face) <= longest })
+    and is_clear_of_edges(scene.tank, scene.gecko)
+    and is_clear_of_edges(scene.tank, scene.cricket)
+}
+
+spec fn is_clear_of_edges(tank: Tank, spot: Spot) -> Bool {
+  every face: Face { face == spot.wall or tank.distance(spot.point, face) >= 2 }
+}
+
 // Returns the puzzle that a seed stands for at this level. Sheets in print rely on it, so neither
 // the order of the draws nor the test of a good puzzle may change.
 pub fn make(level: Level, seed: Int) -> Puzzle {
   claim Puzzle.of(result.scene, level) == result
+  claim suits(result.scene, level)
 
   var rng = random.stream(seed, Int(level))
 
@@ -105,6 +154,8 @@ pub fn make(level: Level, seed: Int) -> Puzzle {
 }
 
 fn draw_scene(edit rng: random.Rng, level: Level, style: Style) -> Scene {
+  claim suits(result, level)
+
   length = draw_between(edit rng, level.shortest_side, level.longest_side)
   depth = draw_between(edit rng, level.shortest_side, level.longest_side)
   height = draw_between(edit rng, level.shortest_side, level.longest_side)
