@@ -6,6 +6,25 @@ pub data Flat { x: Int, y: Int }
 
 pub type Heading = east | north | west | south
 
+pub spec fn Heading.reversed(self) -> Heading {
+  match self {
+    :east => :west
+    :north => :south
+    :west => :east
+    :south => :north
+  }
+}
+
+// Returns how far a point lies in this direction.
+pub spec fn Heading.measure(self, point: Flat) -> Int {
+  match self {
+    :east => point.x
+    :north => point.y
+    :west => -point.x
+    :south => -point.y
+  }
+}
+
 // A face as it lies on the paper. `east` and `north` are the faces beyond those two edges.
 pub data Panel { face: Face, east: Face, north: Face, low: Flat, high: Flat }
 
@@ -36,6 +55,41 @@ pub fn Panel.heading_to(self, next: Face) -> Heading {
   }
 }
 
+// Returns the face that's beyond one of this panel's edges.
+pub spec fn Panel.beyond(self, heading: Heading) -> Face {
+  match heading {
+    :east => @east
+    :north => @north
+    :west => @east.opposite()
+    :south => @north.opposite()
+  }
+}
+
+// Returns how far this panel reaches in a direction.
+pub spec fn Panel.reach(self, heading: Heading) -> Int {
+  heading.measure(if heading is :east | :north { @high } else { @low })
+}
+
+// Returns true if the point is on this panel, and on none of its edges.
+pub spec fn Panel.surrounds(self, point: Flat) -> Bool {
+  @low.x < point.x < @high.x and @low.y < point.y < @high.y
+}
+
+// Returns true if the next panel lies against the whole of the edge that their faces share.
+pub spec fn Panel.is_hinged_to(self, next: Panel) -> Bool {
+  ahead = @heading_to(next.face)
+  behind = ahead.reversed()
+  @beyond(ahead) == next.face
+    and next.beyond(behind) == @face
+    and -next.reach(behind) == @reach(ahead)
+    and -@reach(behind) < @reach(ahead) < next.reach(ahead)
+    and every side: Heading {
+      if side != ahead and side != behind {
+        next.beyond(side) == @beyond(side) and next.reach(side) == @reach(side)
+      }
+    }
+}
+
 // Lays a wall upright, as someone outside the tank sees it.
 pub fn upright(tank: Tank, wall: Face) -> Panel {
   claim result.face == wall and result.fits(tank)
@@ -56,7 +110,7 @@ pub fn upright(tank: Tank, wall: Face) -> Panel {
 pub fn Panel.open(self, tank: Tank, next: Face) -> Panel {
   require @face.meets(next)
   claim result.face == next
-  claim if @fits(tank) { result.fits(tank) }
+  claim if @fits(tank) { result.fits(tank) and @is_hinged_to(result) }
 
   // The glass isn't torn: each point of the shared edge lands in one place.
   claim every point: Point {
@@ -114,6 +168,18 @@ spec fn square(n: Int) -> Int { n * n }
 // Some faces laid flat, and the straight line from the gecko (`start`) to the cricket (`end`).
 pub data Unfolding { panels: List<Panel>, start: Flat, end: Flat }
 
+// Returns true if each panel is hinged to the one before, and the animals are inside the end ones.
+pub spec fn Unfolding.is_chain(self) -> Bool {
+  @panels.size > 0
+    and @panels[0].surrounds(@start)
+    and @panels[@panels.size - 1].surrounds(@end)
+    and every i in 1..@panels.size { @panels[i - 1].is_hinged_to(@panels[i]) }
+}
+
+pub spec fn Unfolding.repeats_no_face(self) -> Bool {
+  every i in 0..@panels.size, j in 0..i { @panels[i].face != @panels[j].face }
+}
+
 // Returns true if the faces lead from the gecko's wall to the cricket's, edge to edge.
 pub fn connects(scene: Scene, faces: [Face]) -> Bool {
   faces.first() == scene.gecko.wall
@@ -123,7 +189,7 @@ pub fn connects(scene: Scene, faces: [Face]) -> Bool {
 
 pub fn unfold(scene: Scene, faces: [Face]) -> Unfolding {
   require connects(scene, faces)
-  claim result.panels.size == faces.size
+  claim result.panels.size == faces.size and result.is_chain()
   claim every i, panel in result.panels { panel.face == faces[i] and panel.fits(scene.tank) }
   claim every i in 1..faces.size {
     result.panels[i] == result.panels[i - 1].open(scene.tank, faces[i])
