@@ -1,6 +1,9 @@
 // Decides whether an unfolding's straight line stays on its faces. It uses whole numbers only, so a
 // line that clips the smallest sliver of empty paper is still refused.
-import ./unfolding { Panel, Unfolding }
+part line_hinges
+
+import ./staircase { step, tends }
+import ./unfolding { Heading, Panel, Unfolding }
 
 // How far along the line a point is: 0/1 at the gecko, and 1/1 at the cricket.
 pub data Fraction { part: Int, whole: Int } where 0 <= part <= whole and whole > 0
@@ -13,12 +16,17 @@ pub spec fn is_on(line: Unfolding, part: Int, whole: Int, panel: Panel) -> Bool 
     and panel.low.y * whole <= y <= panel.high.y * whole
 }
 
+// A fraction for proofs, whose numbers aren't limited to 64 bits.
+pub spec data Ratio { part: Int, whole: Int }
+
+pub spec fn is_on_a_face(line: Unfolding, at: Ratio) -> Bool {
+  any panel in line.panels { is_on(line, at.part, at.whole, panel) }
+}
+
 // Returns true if every point of the line is on one of the unfolded faces.
 pub spec fn never_leaves(line: Unfolding) -> Bool {
-  every part: Int, whole: Int {
-    if 0 <= part <= whole and whole > 0 {
-      any panel in line.panels { is_on(line, part, whole, panel) }
-    }
+  every at: Ratio {
+    if 0 <= at.part <= at.whole and at.whole > 0 { is_on_a_face(line, at) }
   }
 }
 
@@ -31,8 +39,23 @@ fn reaches(line: Unfolding, at: Fraction, panel: Panel) -> Bool {
     and panel.low.y * at.whole <= y <= panel.high.y * at.whole
 }
 
+// Returns where the line comes level with a panel's edge.
+pub spec fn level_with(line: Unfolding, panel: Panel, edge: Heading) -> Ratio {
+  from = edge.measure(line.start)
+  Ratio { part: panel.reach(edge) - from, whole: edge.measure(line.end) - from }
+}
+
+pub spec fn crosses_hinge(line: Unfolding, panel: Panel, next: Panel) -> Bool {
+  at = level_with(line, panel, panel.heading_to(next.face))
+  0 <= at.part <= at.whole
+    and at.whole > 0
+    and is_on(line, at.part, at.whole, panel)
+    and is_on(line, at.part, at.whole, next)
+}
+
 // Returns where the line crosses the hinge from one panel to the next, or none if it misses it.
 pub fn crossing(line: Unfolding, panel: Panel, next: Panel) -> Fraction? {
+  claim (result is not none) == crosses_hinge(line, panel, next)
   claim if result is some(at) {
     is_on(line, at.part, at.whole, panel) and is_on(line, at.part, at.whole, next)
   }
@@ -55,6 +78,9 @@ pub fn stays_on_faces(line: Unfolding) -> Bool {
   require not line.panels.is_empty()
   claim if result { never_leaves(line) }
 
+  // Nor is a good line ever refused.
+  claim if line.is_chain() and line.repeats_no_face() and never_leaves(line) { result }
+
   var entry = Fraction { part: 0, whole: 1 }
   if not reaches(line, entry, line.panels[0]) { return false }
 
@@ -65,6 +91,7 @@ pub fn stays_on_faces(line: Unfolding) -> Bool {
     // and it hasn't left the faces on its way here.
     invariant is_covered_until(line, entry)
 
+    proof must_cross_hinge(line, i)
     exit = crossing(line, line.panels[i - 1], line.panels[i]) else return false
     proof covers_further(line, line.panels[i - 1], entry, exit)
     entry = exit
@@ -79,9 +106,9 @@ pub fn stays_on_faces(line: Unfolding) -> Bool {
 }
 
 spec fn is_covered_until(line: Unfolding, limit: Fraction) -> Bool {
-  every part: Int, whole: Int {
-    if 0 <= part and whole > 0 and part * limit.whole <= limit.part * whole {
-      any panel in line.panels { is_on(line, part, whole, panel) }
+  every at: Ratio {
+    if 0 <= at.part and at.whole > 0 and at.part * limit.whole <= limit.part * at.whole {
+      is_on_a_face(line, at)
     }
   }
 }
@@ -92,17 +119,21 @@ proof fn covers_further(line: Unfolding, panel: Panel, entry: Fraction, exit: Fr
   require is_on(line, entry.part, entry.whole, panel), is_on(line, exit.part, exit.whole, panel)
   claim is_covered_until(line, exit)
 
-  prove every part: Int, whole: Int {
-    if whole > 0
-        and entry.part * whole <= part * entry.whole
-        and part * exit.whole <= exit.part * whole {
-      is_on(line, part, whole, panel)
+  prove every at: Ratio {
+    if at.whole > 0
+        and entry.part * at.whole <= at.part * entry.whole
+        and at.part * exit.whole <= exit.part * at.whole {
+      is_on(line, at.part, at.whole, panel)
     }
   } by {
-    stays_between(line.start.x, line.end.x, panel.low.x, panel.high.x, entry, exit, part, whole)
+    stays_between(
+      line.start.x, line.end.x, panel.low.x, panel.high.x, entry, exit, at.part, at.whole,
+    )
 
     // The same argument holds from south to north.
-    stays_between(line.start.y, line.end.y, panel.low.y, panel.high.y, entry, exit, part, whole)
+    stays_between(
+      line.start.y, line.end.y, panel.low.y, panel.high.y, entry, exit, at.part, at.whole,
+    )
   }
 }
 
