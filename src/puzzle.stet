@@ -1,6 +1,6 @@
 // Draws tanks and spots at random, and keeps one where an unexpected route beats the obvious one.
 import random
-import ./line { never_leaves, stays_on_faces }
+import ./line { never_leaves }
 import ./routes { is_sequence, is_unfolding_of }
 import ./tank { Face, Scene, Spot, Style, Tank, is_glass }
 import ./unfolding { Unfolding, unfold }
@@ -37,7 +37,7 @@ pub spec fn Puzzle.is_sound(self) -> Bool {
 
 // Returns the length of a line, if it's a whole number.
 pub fn whole_length(line: Unfolding) -> Int? {
-  claim if result is some(length) { length * length == line.squared_length() }
+  claim if result is some(length) { length >= 0 and length * length == line.squared_length() }
 
   root = line.squared_length().isqrt()
   if root * root == line.squared_length() { root } else { none }
@@ -86,21 +86,17 @@ pub fn Puzzle.of(scene: Scene, level: Level) -> Puzzle? {
       and is_a_centimeter_less(puzzle.winner.squared_length(), puzzle.obvious.squared_length())
   }
 
-  // The winner is shorter than any other line that counts.
+  // The winner is shorter than any other line that stays on its faces.
   claim every faces: List<Face> {
-    if result is some(puzzle)
-        and is_sequence(scene, faces)
-        and stays_on_faces(unfold(scene, faces)) {
+    if result is some(puzzle) and is_sequence(scene, faces) and never_leaves(unfold(scene, faces)) {
       unfold(scene, faces) == puzzle.winner
         or puzzle.winner.squared_length() < unfold(scene, faces).squared_length()
     }
   }
 
-  // No line that counts crosses fewer faces than the obvious one, or as few and is shorter.
+  // No such line crosses fewer faces than the obvious one, or as few and is shorter.
   claim every faces: List<Face> {
-    if result is some(puzzle)
-        and is_sequence(scene, faces)
-        and stays_on_faces(unfold(scene, faces)) {
+    if result is some(puzzle) and is_sequence(scene, faces) and never_leaves(unfold(scene, faces)) {
       puzzle.obvious.panels.size < faces.size
         or (puzzle.obvious.panels.size == faces.size
           and puzzle.obvious.squared_length() <= unfold(scene, faces).squared_length())

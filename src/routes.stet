@@ -70,7 +70,7 @@ pub fn routes(scene: Scene) -> List<Unfolding> {
   claim every route in result { is_unfolding_of(scene, route) and never_leaves(route) }
   claim every route in result, panel in route.panels { is_glass(scene.tank.style, panel.face) }
   claim every faces: List<Face> {
-    if is_sequence(scene, faces) and stays_on_faces(unfold(scene, faces)) {
+    if is_sequence(scene, faces) and never_leaves(unfold(scene, faces)) {
       result.has(unfold(scene, faces))
     }
   }
@@ -84,6 +84,17 @@ pub fn routes(scene: Scene) -> List<Unfolding> {
 
 // Returns the unfoldings whose lines leave their faces, with the shortest first.
 pub fn false_routes(scene: Scene) -> List<Unfolding> {
+  claim every line in result { is_unfolding_of(scene, line) and not never_leaves(line) }
+  claim every faces: List<Face> {
+    if is_sequence(scene, faces) and not never_leaves(unfold(scene, faces)) {
+      result.has(unfold(scene, faces))
+    }
+  }
+
+  claim every i in 0..result.size, j in 0..i {
+    result[j].squared_length() <= result[i].squared_length()
+  }
+
   unfoldings(scene)
     .filter(line => not stays_on_faces(line))
     .sorted_by(line => line.squared_length())
