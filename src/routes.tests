@@ -20,12 +20,13 @@ test "every unfolding is either a route or a false one" {
 }
 
 type Side = Int where 2 <= it <= 12
+type FullSide = Int where 10 <= it <= 60  // The levels' tanks are all in this range.
 type Wall = Int where 0 <= it <= 3
 data Perch { along: u8, up: u8 }
-data Drawn { sides: [Side; 3], style: Style, wall: Wall, skip: u8, gecko: Perch, cricket: Perch }
+data Drawn { style: Style, wall: Wall, skip: u8, gecko: Perch, cricket: Perch }
 
-fn Drawn.scene(self) -> Scene {
-  tank = Tank { length: @sides[0], depth: @sides[1], height: @sides[2], style: @style }
+fn Drawn.scene(self, sides: [Int; 3]) -> Scene {
+  tank = Tank { length: sides[0], depth: sides[1], height: sides[2], style: @style }
   spots = [(@wall, @gecko), ((@wall + 1 + Int(@skip) % 3) % 4, @cricket)].map(((index, perch)) => {
     wall = Face.all[index]
     width = if wall.axis == :x { tank.depth } else { tank.length }
@@ -35,9 +36,15 @@ fn Drawn.scene(self) -> Scene {
   Scene { tank, gecko: spots[0], cricket: spots[1] }
 }
 
-test "the first route is as short as any walk over the glass" (drawn: Drawn) {
+test "the first route is as short as any walk over the glass" (sides: [Side; 3], drawn: Drawn) {
   set_time_limit(120s)
-  scene = drawn.scene()
+  scene = drawn.scene([sides[0], sides[1], sides[2]])
+  expect routes(scene)[0].squared_length() == model.shortest_squared(scene)
+}
+
+test "no walk is shorter on a full-sized tank either" (sides: [FullSide; 3], drawn: Drawn) {
+  set_time_limit(120s)
+  scene = drawn.scene([sides[0], sides[1], sides[2]])
   expect routes(scene)[0].squared_length() == model.shortest_squared(scene)
 }
 
@@ -61,8 +68,11 @@ fn has_point_off_faces(line: Unfolding) -> Bool {
   false
 }
 
-test "a line is only refused if some point of it really is off its faces" (drawn: Drawn) {
-  scene = drawn.scene()
+test "a line is only refused if some point of it really is off its faces" (
+  sides: [Side; 3],
+  drawn: Drawn,
+) {
+  scene = drawn.scene([sides[0], sides[1], sides[2]])
   expect false_routes(scene).all(line => has_point_off_faces(line))
   expect not routes(scene).any(line => has_point_off_faces(line))
 }
