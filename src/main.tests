@@ -1,7 +1,7 @@
 // These tests run the real main on a simulated machine.
 import server/scenarios { CommandResult, read_file, run_command }
 import ./model
-import ./tank { Face, Scene, Spot, Style, Tank }
+import ./reader { numbers }
 
 fn with_tool(scene: fn()) { scenarios.run(main, autostart: false, scene) }
 
@@ -39,54 +39,32 @@ test "a page that can't be saved exits with 1" with scenarios {
   })
 }
 
-// Returns the words of the first line on a page that begins this way, without that beginning.
-fn words_after(page: Str, beginning: Str) -> List<Text> {
-  (_, some(rest)) = page.cut_text(">{beginning}") else panic("the page doesn't say {beginning}")
-  rest.cut('<').0.words().map(word => Text(word.trim_suffix(".")))
+// Returns the number under the root sign in one of the key's answers.
+fn answer_to(key: reader.Page, heading: Str) -> Int {
+  numbers(key.lines_under(key.label(heading))[0])[0]
 }
 
-fn number(word: Str) -> Int { word.to_int() else panic("{word} isn't a number") }
-
-// Reads "back wall, 4 cm from the left wall and 3 cm from the top".
-fn read_spot(tank: Tank, words: [Text]) -> Spot {
-  (along, up) = (number(words[2]), number(words[9]))
-  tank.spot(
-    Face.from_name(words[0]) else panic("{words[0]} isn't a wall"),
-    match words[6] {
-      "right" => tank.length - along
-      "back" => tank.depth - along
-      else => along
-    },
-    if words[13] == "top" { tank.height - up } else { up },
-  )
-}
-
-// Reads the story on a sheet, as a pupil would.
-fn read_scene(sheet: Str) -> Scene {
-  sides = words_after(sheet, "The tank is").filter_map(word => word.to_int())
-  style: Style = if sheet.contains("it has no lid") {
-    :open_top
-  } else if sheet.contains("its floor is sand") {
-    :sand_floor
-  } else {
-    :all_glass
-  }
-
-  tank = Tank { length: sides[0], depth: sides[1], height: sides[2], style }
-  gecko = read_spot(tank, words_after(sheet, "The gecko is on the"))
-  Scene { tank, gecko, cricket: read_spot(tank, words_after(sheet, "The cricket is on the")) }
-}
-
-test "the key's answer is the shortest walk in the tank that the sheet describes" with scenarios {
+test "the key answers both of the sheet's questions, in the tank that it describes" with scenarios {
   set_time_limit(120s)
   (level, seed) = (each(Level.all), each(1..=8))
   with_tool(() => {
-    sheet = run_command("sheet -l {level} -s {seed}").stdout
-    answer = words_after(run_command("key -l {level} -s {seed}").stdout, "√")
-    squared = model.shortest_squared(read_scene(sheet))
-    expect number(answer[0]) == squared
+    sheet = reader.Page(run_command("sheet -l {level} -s {seed}").stdout)
+    key = reader.Page(run_command("key -l {level} -s {seed}").stdout)
+    expect key.label("{level.title} puzzle") == sheet.label("{level.title} puzzle {seed}")
+
+    // Question 1 asks for the fewest faces that any walk can cross.
+    scene = sheet.scene()
+    [_, face_count] = numbers(sheet.label("1.").words) else panic("question 1 has one count")
+    first = answer_to(key, "The obvious walk (question 1)")
+    expect model.shortest_squared_crossing(scene, face_count) == first
+    expect model.shortest_squared_crossing(scene, face_count - 1) is none
+
+    second = answer_to(key, "The shortest walk (question 2)")
+    expect second == model.shortest_squared(scene) and second < first
+    expect sheet.label("2.").words.ends_with("It's a whole number.") == (level == :beginner)
     if level == :beginner {
-      expect answer[1] == "=" and number(answer[2]).pow(2) == squared
+      answer = key.lines_under(key.label("The shortest walk"))[0]
+      expect answer == "√{second} = {second.isqrt()} cm" and second.isqrt().pow(2) == second
     }
   })
 }
