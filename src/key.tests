@@ -1,6 +1,9 @@
 import ./line { stays_on_faces }
+import ./model
 import ./puzzle { Level }
-import ./samples { neighbors }
+import ./reader { Label, Page, between, decimal, numbers }
+import ./samples { Edition, editions, neighbors }
+import ./tank { Face }
 import ./unfolding { unfold }
 
 test "a length is exact, with a decimal only if it isn't whole" {
@@ -22,5 +25,113 @@ test "the key compares four different unfoldings, and skips no shorter route" {
     expect picked.all(
       entry => entry.verdict != :beaten or entry.line.squared_length() <= route.squared_length()
     )
+  }
+}
+
+fn read_key(edition: Edition) -> Page { Page(draw(edition.puzzle(), edition.seed)) }
+
+// Checks "√400 = 20 cm" or "√200 ≈ 14.14 cm".
+fn expect_root(words: Str, squared: Int) {
+  root = squared.isqrt()
+  if root * root == squared {
+    expect words == "√{squared} = {root} cm"
+  } else {
+    expect (decimal(between(words, "√{squared} ≈ ", " cm")) - F64(squared).sqrt()).abs() <= 0.005
+  }
+}
+
+// Checks an answer's length against the faces named below it, and returns both.
+fn checked_answer(edition: Edition, key: Page, heading: Str) -> (F64, List<Face>) {
+  lines = key.lines_under(key.label(heading))
+  faces = reader.faces(lines[1])
+  squared = model.shortest_squared_over(edition.scene, faces) else panic("the faces aren't joined")
+  expect_root(lines[0], squared)
+  expect unfold(edition.scene, faces).squared_length() == squared
+  (F64(squared).sqrt(), faces)
+}
+
+test "each answer names the faces that give it, and the note says what the winner saves" {
+  set_time_limit(120s)
+  edition = each(editions())
+  key = read_key(edition)
+  (shortest, winner) = checked_answer(edition, key, "The shortest walk")
+  (longer, obvious) = checked_answer(edition, key, "The obvious walk")
+  expect winner == edition.puzzle().winner.faces() and obvious == edition.puzzle().obvious.faces()
+  expect numbers(key.label("Crossing").words) == [winner.size, obvious.size]
+
+  saving = decimal(between(key.label("saves").words, "about ", " cm"))
+  expect (saving - (longer - shortest)).abs() <= 0.05
+}
+
+// Returns the headings of the unfoldings, in reading order.
+fn headings(key: Page) -> List<Label> {
+  key.labels
+    .filter(label => label.words.contains(": ") and label.words.contains(" → "))
+    .sorted_by(label => (label.at.y, label.at.x))
+}
+
+fn line_named(edition: Edition, heading: Label) -> Unfolding {
+  unfold(edition.scene, reader.faces(between(heading.words, ": ", "\n")))
+}
+
+// Reads "2 + 40 + 2 = 44" or "8", and returns the terms once it has checked their sum.
+fn terms(words: Str) -> List<Int> {
+  (added, total) = words.cut('=')
+  found = numbers(added)
+  if found.size > 1 { expect numbers(total else "") == [found.sum()] }
+  found
+}
+
+// Returns the terms that the working adds up across, and those up or down.
+fn working(key: Page, heading: Label) -> (List<Int>, List<Int>) {
+  sums = key.lines_under(heading)[0]
+  (terms(between(sums, "Across: ", ".")), terms(between(sums, "Up or down: ", ".")))
+}
+
+test "the working under each unfolding is right, and is for the faces that it names" {
+  edition = each(editions())
+  key = read_key(edition)
+  expect headings(key).size == 4
+  for heading in headings(key) {
+    line = line_named(edition, heading)
+    (across, up) = working(key, heading)
+    (a, b) = (across.sum(), up.sum())
+    expect [a, b].sorted()
+      == [(line.end.x - line.start.x).abs(), (line.end.y - line.start.y).abs()].sorted()
+
+    rest = key.lines_under(heading)[1].strip_prefix("{a}² + {b}² = {a * a + b * b}, ")
+      else panic("the wrong numbers are squared under {heading.words}")
+    if stays_on_faces(line) {
+      expect_root(between(rest, "and ", "cm.") + "cm", a * a + b * b)
+    } else {
+      expect rest == "but the red part is off the glass."
+    }
+  }
+}
+
+test "the key shows the best of the other routes, and the shortest line that doesn't count" {
+  edition = each(editions())
+  (key, made) = (read_key(edition), edition.puzzle())
+  lines = routes.sequences(edition.scene).map(faces => unfold(edition.scene, faces))
+  off_glass = lines.filter(line => not stays_on_faces(line))
+  others =
+    lines.filter(line => stays_on_faces(line) and line != made.winner and line != made.obvious)
+  expect numbers(key.label("Lines that stay").words) == [others.size + 2, lines.size]
+
+  off_glass_count = if off_glass.is_empty() { 0 } else if others.is_empty() { 2 } else { 1 }
+  kinds: List<(Text, List<Unfolding>, Int)> = [
+    ("The winner", [made.winner], 1),
+    ("The obvious one", [made.obvious], 1),
+    ("Also beaten", others, 2 - off_glass_count),
+    ("Doesn't count", off_glass, off_glass_count),
+  ]
+
+  for (verdict, candidates, count) in kinds {
+    shown = headings(key)
+      .filter(heading => heading.words.starts_with(verdict))
+      .map(heading => line_named(edition, heading))
+    expect shown.size == count and shown.all(line => candidates.has(line))
+    expect shown.map(line => line.squared_length())
+      == candidates.map(line => line.squared_length()).sorted().first_items(count)
   }
 }
