@@ -1,8 +1,10 @@
+import ./drawn_tank { DrawnTank }
 import ./line { stays_on_faces }
 import ./model
 import ./puzzle { Level }
 import ./reader { Label, Page, between, decimal, numbers }
 import ./samples { Edition, editions, neighbors }
+import ./shapes
 import ./tank { Face }
 import ./unfolding { unfold }
 
@@ -133,5 +135,25 @@ test "the key shows the best of the other routes, and the shortest line that doe
     expect shown.size == count and shown.all(line => candidates.has(line))
     expect shown.map(line => line.squared_length())
       == candidates.map(line => line.squared_length()).sorted().first_items(count)
+  }
+}
+
+test "the key's tank is the puzzle's" {
+  edition = each(editions())
+  DrawnTank(read_key(edition).part(drawn_tank.on_key)).expect_shows(edition.scene)
+}
+
+test "each answer's color follows its own route over the tank, dashed on the far faces" {
+  (edition, heading) = (each(editions()), each("The shortest walk", "The obvious walk"))
+  key = read_key(edition)
+  route = unfold(edition.scene, reader.faces(key.lines_under(key.label(heading))[1]))
+  tank = DrawnTank(key.part(drawn_tank.on_key))
+  strokes = tank.picture.strokes.filter(stroke => stroke.color == key.label(heading).color)
+  expect strokes.size == route.panels.size
+
+  for i, leg in shapes.legs(edition.scene.tank, route) {
+    expect reader.is_near(strokes[i].points[0], tank.place(leg.face, leg.from))
+    expect reader.is_near(strokes[i].points[1], tank.place(leg.face, leg.to))
+    expect strokes[i].is_dashed == not [Face.front, :lid, tank.near_side].has(leg.face)
   }
 }

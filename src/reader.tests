@@ -1,26 +1,65 @@
 // Reads a page of SVG back as the words and shapes that someone would see on it.
 import vectors { vec2 }
-import ./svg { Xy }
+import ./animals { Animal }
+import ./svg { Frame, Xy }
 import ./tank { Face, Scene, Spot, Style, Tank }
 
 pub data Label { at: Xy, words: Text, color: Text }
 
-pub data Page { labels: List<Label> = [] }
+pub data Stroke { points: List<Xy>, color: Text, width: F64, is_dashed: Bool }
+pub data Fill { corners: List<Xy>, color: Text }
+pub data Figure { animal: Animal, nose: Xy }
+
+pub data Page {
+  labels: List<Label> = [],
+  strokes: List<Stroke> = [],
+  fills: List<Fill> = [],
+  figures: List<Figure> = [],
+  dots: List<Xy> = [],
+}
 
 pub fn Page.new(source: Str) -> Page {
   var page = Page {}
-  for tag in source.split('<') {
+  tags = source.split('<').list()
+  for i, tag in tags {
     if tag.starts_with("text ") {
       // Words with a halo are written twice.
       page.labels.push_unique(Label {
-        at: vec2(decimal(attribute(tag, "x")), decimal(attribute(tag, "y"))),
+        at: position(tag, "x", "y"),
         words: between(tag, ">", "<").replace("&#39;", "'"),
         color: attribute(tag, "fill"),
       })
+    } else if tag.starts_with("polyline ") {
+      page.strokes.push(Stroke {
+        points: points(tag),
+        color: attribute(tag, "stroke"),
+        width: decimal(attribute(tag, "stroke-width")),
+        is_dashed: attribute(tag, "stroke-dasharray") != "none",
+      })
+    } else if tag.starts_with("polygon ") {
+      page.fills.push(Fill { corners: points(tag), color: attribute(tag, "fill") })
+    } else if tag.starts_with("circle ") {
+      page.dots.push(position(tag, "cx", "cy"))
+    } else if tag.starts_with("g transform=\"matrix") {
+      // An animal is known by the color of its picture, which has its nose at the origin.
+      matrix = between(tag, "(", ")").words().map(word => decimal(word))
+      animal = Animal.all.first_where(animal => animal.color == attribute(tags[i + 1], "fill"))
+        else panic("only the animals are placed by a matrix")
+      page.figures.push(Figure { animal, nose: vec2(matrix[4], matrix[5]) })
     }
   }
 
   page
+}
+
+fn position(tag: Str, x: Str, y: Str) -> Xy {
+  vec2(decimal(attribute(tag, x)), decimal(attribute(tag, y)))
+}
+
+fn points(tag: Str) -> List<Xy> {
+  attribute(tag, "points")
+    .words()
+    .map(pair => vec2(decimal(pair.cut(',').0), decimal(between(pair, ",", " "))))
 }
 
 // Returns what follows `opening`, as far as `closing` or the end.
@@ -56,6 +95,42 @@ pub fn Page.lines_under(self, heading: Label) -> List<Text> {
     .filter(label => label.at.x == heading.at.x and label.at.y > heading.at.y)
     .sorted_by(label => label.at.y)
     .map(label => label.words)
+}
+
+fn is_in(frame: Frame, at: Xy) -> Bool {
+  0.0 <= at.x - frame.left <= frame.width and 0.0 <= at.y - frame.top <= frame.height
+}
+
+// Returns what lies wholly in one part of the page.
+pub fn Page.part(self, frame: Frame) -> Page {
+  Page {
+    labels: @labels.filter(label => is_in(frame, label.at)),
+    strokes: @strokes.filter(stroke => stroke.points.all(at => is_in(frame, at))),
+    fills: @fills.filter(fill => fill.corners.all(at => is_in(frame, at))),
+    figures: @figures.filter(figure => is_in(frame, figure.nose)),
+    dots: @dots.filter(at => is_in(frame, at)),
+  }
+}
+
+// Positions are written to a tenth of a pixel, and one that's worked out from others is less exact.
+pub fn is_near(a: Xy, b: Xy) -> Bool { (a - b).length() < 0.3 }
+
+// Returns the dot that marks the only such animal's nose.
+pub fn Page.nose(self, animal: Animal) -> Xy {
+  [figure] =
+    @figures.filter(figure => figure.animal == animal) else panic("there's not one {animal}")
+  @dots.first_where(dot => is_near(dot, figure.nose)) else panic("the {animal}'s nose has no dot")
+}
+
+pub fn Stroke.middle(self) -> Xy { @points[0].mix(@points[1], 0.5) }
+
+// Returns the dimension line that a label is written beside.
+pub fn Page.dimension_line(self, label: Label) -> Stroke {
+  center = label.at - vec2(0.0, 4.5)
+  @strokes
+      .filter(stroke => stroke.color == svg.faint_ink)
+      .min_by(stroke => (stroke.middle() - center).length())
+    else panic("nothing is measured")
 }
 
 // Reads the story on a sheet, as a pupil would.
