@@ -3,7 +3,6 @@ import markup
 import vectors { vec2 }
 import ./net { Layout }
 import ./page
-import ./perspective
 import ./puzzle { Puzzle, whole_length }
 import ./routes
 import ./svg { Font, Frame, Pen }
@@ -13,7 +12,7 @@ const winner_pen = Pen { color: "#d6246e", width: 3.0 }
 const obvious_pen = Pen { color: "#2f62b5", width: 1.6 }
 
 pub fn draw(puzzle: Puzzle, seed: Int) -> Text {
-  view = perspective.choose_view(puzzle.scene, puzzle.winner, page.tank_frame(top: 116.0))
+  view = page.tank_view(puzzle, top: 112.0)
   body = Html.join([
     view.draw(puzzle.scene),
     view.route(puzzle.obvious, obvious_pen),

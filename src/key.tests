@@ -5,6 +5,7 @@ import ./puzzle { Level }
 import ./reader { Label, Page, between, decimal, numbers }
 import ./samples { Edition, editions, neighbors }
 import ./shapes
+import ./sheet
 import ./tank { Face }
 import ./unfolding { unfold }
 
@@ -156,4 +157,15 @@ test "each answer's color follows its own route over the tank, dashed on the far
     expect reader.is_near(strokes[i].points[1], tank.place(leg.face, leg.to))
     expect strokes[i].is_dashed == not [Face.front, :lid, tank.near_side].has(leg.face)
   }
+}
+
+// Beginner 185, intermediate 183 and 350, and expert 33 were once shown from opposite sides.
+test "the key shows the tank just as the sheet does" {
+  edition = each(editions())
+  on_key = DrawnTank(read_key(edition).part(drawn_tank.on_key))
+  on_sheet = DrawnTank(Page(sheet.draw(edition.puzzle(), edition.seed)).part(drawn_tank.on_sheet))
+  expect on_key.near_side == on_sheet.near_side
+
+  shift = on_key.corners[0] - on_sheet.corners[0]
+  for i, corner in on_sheet.corners { expect reader.is_near(corner + shift, on_key.corners[i]) }
 }

@@ -1,15 +1,22 @@
-// What the sheet and the key have in common: their heading, and their words for a scene.
+// What the sheet and the key have in common: their heading, their view of the tank and their words
+// for a scene.
 import markup
 import vectors { vec2 }
-import ./puzzle { Level }
+import ./perspective { View }
+import ./puzzle { Level, Puzzle }
 import ./svg { Font, Frame, Pen }
 import ./tank { Face, Spot, Style, Tank }
 
 pub const left = 48.0
 pub const right = svg.page_width - left
 
-// The tank is the same size on both pages, so that it's given the same view.
-pub fn tank_frame(top: F64) -> Frame { Frame { left: 84.0, top, width: 370.0, height: 340.0 } }
+const tank_frame = Frame { left: 84.0, top: 246.0, width: 376.0, height: 348.0 }
+
+// Returns the view of the tank that both pages show. It's chosen in one frame and then moved, since
+// two angles can be so close that even the rounding in another frame would pick the other one.
+pub fn tank_view(puzzle: Puzzle, top: F64) -> View {
+  perspective.choose_view(puzzle.scene, puzzle.winner, tank_frame).lowered(top - tank_frame.top)
+}
 
 // Returns a whole SVG file. Its heading has the level and the seed, which pair a sheet with its
 // key.

@@ -37,6 +37,11 @@ fn View.new(tank: Tank, camera: Camera, frame: Frame) -> View {
   View { tank, camera, fit: frame.fit(corners.map(corner => camera.project(corner))) }
 }
 
+// Returns the same view, this many pixels further down the page.
+pub fn View.lowered(self, pixels: F64) -> View {
+  View { ..self, fit: Fit { ..@fit, center: @fit.center + vec2(0.0, pixels) } }
+}
+
 fn View.to_page(self, point: Xyz) -> Xy { @fit.to_page(@camera.project(point)) }
 
 // Returns true if the camera sees the outside of a face, and false if it looks through the tank at

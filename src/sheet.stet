@@ -2,20 +2,13 @@
 import markup
 import vectors { vec2 }
 import ./page
-import ./perspective
 import ./puzzle { Puzzle }
 import ./svg { Font, Frame, Pen }
 import ./tank { Scene }
 import ./wall_card
 
 pub fn draw(puzzle: Puzzle, seed: Int) -> Text {
-  view = perspective.choose_view(puzzle.scene, puzzle.winner, Frame {
-    left: 84.0,
-    top: 246.0,
-    width: 376.0,
-    height: 348.0,
-  })
-
+  view = page.tank_view(puzzle, top: 246.0)
   body = Html.join([
     story(puzzle.scene),
     view.draw(puzzle.scene),
