@@ -1,3 +1,4 @@
+import ./drawn_net { DrawnNet }
 import ./drawn_tank { DrawnTank }
 import ./line { stays_on_faces }
 import ./model
@@ -168,4 +169,17 @@ test "the key shows the tank just as the sheet does" {
 
   shift = on_key.corners[0] - on_sheet.corners[0]
   for i, corner in on_sheet.corners { expect reader.is_near(corner + shift, on_key.corners[i]) }
+}
+
+test "each unfolding is drawn as its words say, and all to one scale" {
+  edition = each(editions())
+  key = read_key(edition)
+  nets = headings(key).map(heading => DrawnNet(key, heading, line_named(edition, heading)))
+  for i, heading in headings(key) {
+    (across, up) = working(key, heading)
+    nets[i].expect_faces()
+    nets[i].expect_sides(across, up)
+    nets[i].expect_red_off_faces(leaves_faces: heading.words.starts_with("Doesn't count"))
+    expect (nets[i].scale() / nets[0].scale() - 1.0).abs() < 0.005
+  }
 }
