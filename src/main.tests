@@ -1,5 +1,5 @@
 // These tests run the real main on a simulated machine.
-import server/scenarios { CommandResult, read_file, run_command }
+import server/scenarios { CommandResult, read_file, run_command, write_file }
 import ./model
 import ./reader { numbers }
 
@@ -12,6 +12,14 @@ test "a page is printed, or else saved" with scenarios {
     expect printed.stdout.contains(">Intermediate puzzle 5<")
     expect run_command("sheet -l intermediate -s 5 -o page.svg") == CommandResult {}
     expect read_file("page.svg") == printed.stdout
+  })
+}
+
+test "a saved page replaces a longer file that's already there" with scenarios {
+  with_tool(() => {
+    write_file("page.svg", "old ".repeat(50_000))
+    expect run_command("key -o page.svg") == CommandResult {}
+    expect read_file("page.svg") == run_command("key").stdout
   })
 }
 

@@ -17,6 +17,14 @@ test "a scene is no puzzle if the obvious route wins, or if two routes tie" {
   expect Puzzle.of(dudeney(), level) is none
 }
 
+test "of two routes that tie for the obvious one, it's the first that was tried" {
+  tank = Tank { length: 39, depth: 34, height: 18 }
+  scene = Scene { tank, gecko: tank.spot(:right, 17, 13), cricket: tank.spot(:left, 30, 5) }
+  puzzle = Puzzle.of(scene, :intermediate) else panic("this is intermediate puzzle 5")
+  expect puzzle.obvious.faces() == [Face.right, :floor, :left]
+  expect puzzle.obvious.squared_length() == unfold(scene, [:right, :lid, :left]).squared_length()
+}
+
 test "the saving has to be a whole centimeter" {
   expect saves_a_centimeter(400, 441)
   expect not saves_a_centimeter(400, 440)
