@@ -136,13 +136,12 @@ pub fn Page.dimension_line(self, label: Label) -> Stroke {
 // Reads the story on a sheet, as a pupil would.
 pub fn Page.scene(self) -> Scene {
   story = @label("The tank is").words
-  glass = @label("Its four walls").words
-  style: Style = if glass.contains("it has no lid") {
-    :open_top
-  } else if glass.contains("its floor is sand") {
-    :sand_floor
-  } else {
-    :all_glass
+  style: Style = match @label("Its four walls").words {
+    "Its four walls, its floor and its lid are all glass." => :all_glass
+    "Its four walls and its floor are glass, but it has no lid." => :open_top
+    "Its four walls and its lid are glass, but its floor is sand, which the gecko won't cross." =>
+      :sand_floor
+    else => panic("the sheet doesn't say which faces are glass")
   }
 
   tank = Tank {
