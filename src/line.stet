@@ -126,6 +126,7 @@ proof fn covers_further(line: Unfolding, panel: Panel, entry: Fraction, exit: Fr
       is_on(line, at.part, at.whole, panel)
     }
   } by {
+    // From west to east, the point is between two that are on the face.
     stays_between(
       line.start.x, line.end.x, panel.low.x, panel.high.x, entry, exit, at.part, at.whole,
     )

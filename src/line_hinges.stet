@@ -13,6 +13,8 @@ proof fn must_cross_hinge(line: Unfolding, i: Int) {
     spec ahead = step(line, i)
     spec square = if ahead is :east | :west { Heading.north } else { Heading.east }
     spec side = if tends(line, square) { square } else { square.reversed() }
+
+    // The whole staircase tends ahead, and to one side.
     staircase.tends_one_way(line, ahead)
     staircase.tends_one_way(line, square)
     prove line.panels[i - 1].is_hinged_to(line.panels[i])
@@ -21,7 +23,6 @@ proof fn must_cross_hinge(line: Unfolding, i: Int) {
     staircase.advances(line, ahead, 0, i - 1)
     staircase.advances(line, ahead, i, line.panels.size - 1)
     spec at = level_with(line, line.panels[i - 1], ahead)
-    prove 0 < at.part < at.whole
 
     cannot_overshoot(line, i, side)
     cannot_undershoot(line, i, side)
@@ -79,6 +80,8 @@ proof fn cannot_overshoot(line: Unfolding, i: Int, side: Heading) {
         is_off(line, near, side, line.panels[i - 1], panel)
       } else {
         staircase.advances(line, ahead, i, j)
+
+        // It's short of the later panels.
         is_off(line, near, ahead.reversed(), line.panels[i], panel)
       }
     }
@@ -102,6 +105,8 @@ proof fn cannot_undershoot(line: Unfolding, i: Int, side: Heading) {
   if is_past(line, at, line.panels[i], side.reversed()) {
     spec near = nudged(line, at, side, 1)
     prove 0 <= near.part <= near.whole and near.whole > 0
+
+    // It has passed the hinge, and is still beside it.
     prove is_past(line, near, line.panels[i - 1], ahead)
     prove is_past(line, near, line.panels[i], side.reversed())
     prove every j, panel in line.panels { not is_on(line, near.part, near.whole, panel) } by {
@@ -110,6 +115,8 @@ proof fn cannot_undershoot(line: Unfolding, i: Int, side: Heading) {
         is_off(line, near, ahead, line.panels[i - 1], panel)
       } else {
         staircase.advances(line, side, i, j)
+
+        // It's beside the later panels.
         is_off(line, near, side.reversed(), line.panels[i], panel)
       }
     }

@@ -21,7 +21,6 @@ proof fn cannot_turn_back(line: Unfolding, first: Int, later: Int) {
   claim any i in 0..later { line.panels[i].face == line.panels[later].beyond(back) }
 
   if later > first { cannot_turn_back(line, first, later - 1) }
-  prove line.panels[later - 1].is_hinged_to(line.panels[later])
 }
 
 pub proof fn tends_one_way(line: Unfolding, heading: Heading) {
@@ -42,9 +41,5 @@ pub proof fn advances(line: Unfolding, heading: Heading, earlier: Int, later: In
   claim line.panels[earlier].reach(heading.reversed())
     >= line.panels[later].reach(heading.reversed())
 
-  if earlier < later {
-    advances(line, heading, earlier, later - 1)
-    prove line.panels[later - 1].is_hinged_to(line.panels[later])
-    prove step(line, later) != heading.reversed()
-  }
+  if earlier < later { advances(line, heading, earlier, later - 1) }
 }
