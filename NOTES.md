@@ -15,6 +15,8 @@
 4. Every puzzle has a surprise: one route wins outright, and it beats the obvious one.
 5. On a beginner's sheet, the answer is a whole number.
 6. The sheet gives all the measurements that a pupil needs, and the key answers that same puzzle.
+7. A level and a seed give the same puzzle in every version, since a key may be printed weeks after
+   its sheet.
 
 ## Other rules
 - The seed chooses whether the tank is all glass, has no lid or has a sand floor, each as often.
@@ -24,4 +26,5 @@
 - The key's unfoldings are the winner, the obvious route, the best of the other routes and the
   shortest line that doesn't count. If there's none of one of the last two kinds, it shows two of
   the other.
+- The key shows the tank from the same angle as the sheet, and at the same size.
 - `--out` replaces a file that's already there.

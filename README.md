@@ -25,19 +25,40 @@ seed is any 64-bit integer, and 1 by default. Without `--out`, the page is print
 
 ## What's proved
 
+These hold for every tank, of any size.
+
 - Unfolding never stretches a face, tears it from the one before or folds it back over that one.
-- A line only counts if every point of it is on its unfolded faces.
+- A line counts if every point of it is on its unfolded faces, and only then. No good line is
+  refused.
 - Every sequence of different glass faces from the gecko to the cricket is tried, and no other.
 - The winner is one of those unfoldings, and its exact squared length is less than that of every
-  other line that counts. The obvious route is the shortest of those over the fewest faces.
-- The program checks each tank that it draws, and keeps none unless the winner crosses more faces
-  than the obvious route and is shorter, and for a beginner, is a whole number long.
+  other line that stays on its faces. The obvious route is the shortest of those over the fewest
+  faces.
+
+And for every seed, the tank's sides are in its level's range, and both animals are 2 cm or more
+from every edge of their walls.
+
+The search checks each tank as it runs. It's proved to keep none unless the winner crosses its
+level's number of faces, crosses more than the obvious route and is at least 1 cm shorter, and for a
+beginner, is a whole number long.
+
+The proofs stop at the puzzle's numbers, and don't reach the pages. They compare straight lines on
+unfoldings, and not walks of any shape. They say nothing of a run that panics or never ends.
 
 ## What's only tested
 
-- That no walk of any shape beats the winner, and that no line is refused wrongly. The tests compare
-  the answers with a search that walks between knots on the tank's edges and unfolds nothing.
-- Which faces are glass in each kind of tank, and how far a spot is from each face.
-- That the winner saves at least 1 cm, and that the search finds a puzzle. It has no limit on its
-  tries. The slowest of 1,000 expert seeds took about a second.
-- The words and pictures. One test solves the story on the sheet, and compares that with the key.
+- That no walk of any shape beats the winner. The tests compare it with a search that walks between
+  knots on the tank's edges and unfolds nothing, on tanks with sides of 2 to 60 cm. On 24 seeds, the
+  same search solves both questions from the sheet's story, and has to get the key's answers.
+- Which faces are glass in each kind of tank, which faces meet, and how far a spot is from each
+  face. The proofs take these as given.
+- That the search finds a puzzle. It has no limit on its tries. The slowest of 1,000 expert seeds
+  took about a second.
+- That a seed keeps its puzzle from one version to the next. The tests hold 24 puzzles in full, and
+  test/seeds.sh holds checksums of the stories of 652.
+- The words and pictures, which are read back from the SVG of those 24 puzzles: the story, the
+  answers and their working, the choice of unfoldings, the tank's labels, the animals' places, the
+  routes in perspective, the wall cards, and each unfolding's faces, scale and red part. Both pages
+  have to show the tank from the same angle.
+
+Nothing checks how a page looks, such as whether two labels overlap.
