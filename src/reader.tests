@@ -4,11 +4,12 @@ import ./animals { Animal }
 import ./svg { Frame, Xy }
 import ./tank { Face, Scene, Spot, Style, Tank }
 
-pub data Label { at: Xy, words: Text, color: Text }
+// `outline` is the paper that the letters take up, with their halo if they have one.
+pub data Label { at: Xy, words: Text, color: Text, outline: List<Xy>, has_halo: Bool }
 
 pub data Stroke { points: List<Xy>, color: Text, width: F64, is_dashed: Bool }
 pub data Fill { corners: List<Xy>, color: Text }
-pub data Figure { animal: Animal, nose: Xy }
+pub data Figure { animal: Animal, nose: Xy, outline: List<Xy> }
 
 pub data Page {
   labels: List<Label> = [],
@@ -24,11 +25,9 @@ pub fn Page.new(source: Str) -> Page {
   for i, tag in tags {
     if tag.starts_with("text ") {
       // Words with a halo are written twice.
-      page.labels.push_unique(Label {
-        at: position(tag, "x", "y"),
-        words: between(tag, ">", "<").replace("&#39;", "'"),
-        color: attribute(tag, "fill"),
-      })
+      label = read_label(tag, before: tags[i - 1])
+      is_repeat = page.labels.last() is some(last) and last.has_halo and last.at == label.at
+      if not is_repeat { page.labels.push(label) }
     } else if tag.starts_with("polyline ") {
       page.strokes.push(Stroke {
         points: points(tag),
@@ -45,11 +44,65 @@ pub fn Page.new(source: Str) -> Page {
       matrix = between(tag, "(", ")").words().map(word => decimal(word))
       animal = Animal.all.first_where(animal => animal.color == attribute(tags[i + 1], "fill"))
         else panic("only the animals are placed by a matrix")
-      page.figures.push(Figure { animal, nose: vec2(matrix[4], matrix[5]) })
+      (along, across) = (vec2(matrix[0], matrix[1]), vec2(matrix[2], matrix[3]))
+      nose = vec2(matrix[4], matrix[5])
+      outline = animal_outline.map(((x, y)) => nose + along * x + across * y)
+      page.figures.push(Figure { animal, nose, outline })
     }
   }
 
   page
+}
+
+// This goes round either animal's body and legs, in the units of its picture.
+const animal_outline = [
+  (0.0, 0.0),
+  (12.0, -22.0),
+  (75.0, -25.0),
+  (100.0, 0.0),
+  (75.0, 25.0),
+  (12.0, 22.0),
+]
+
+// The tag before some words may turn them, or give them a halo.
+fn read_label(tag: Str, before: Str) -> Label {
+  (at, words) = (position(tag, "x", "y"), between(tag, ">", "<").replace("&#39;", "'"))
+  size = decimal(attribute(tag, "font-size"))
+  boldness = if attribute(tag, "font-weight") == "bold" { 1.05 } else { 1.0 }
+  width = words.char_list().map(letter => letter_width(letter)).sum() * size * boldness
+  left = at.x
+    - width * match attribute(tag, "text-anchor") {
+      "start" => 0.0
+      "middle" => 0.5
+      else => 1.0
+    }
+
+  has_halo = before.starts_with("g stroke=")
+  halo = if has_halo { decimal(attribute(before, "stroke-width")) / 2.0 } else { 0.0 }
+  descent = if words.bytes.any(byte => "gjpqy,()".has(byte)) { 0.21 * size } else { 0.0 }
+  low = vec2(left - halo, at.y - 0.72 * size - halo)
+  high = vec2(left + width + halo, at.y + descent + halo)
+
+  var outline: List<Xy> = [low, vec2(high.x, low.y), high, vec2(low.x, high.y)]
+  if before.starts_with("g transform=\"rotate") {
+    turn = between(before, "(", ")").words().map(word => decimal(word))
+    (angle, pivot) = (turn[0].to_radians(), vec2(turn[1], turn[2]))
+    outline = outline.map(corner => pivot + (corner - pivot).rotate(vec2(angle.cos(), angle.sin())))
+  }
+
+  Label { at, words, color: attribute(tag, "fill"), outline, has_halo }
+}
+
+// Returns about how wide a letter is in Helvetica and Arial, as a share of the font's size.
+table letter_width(letter: Char) -> F64 {
+  'i' or 'j' or 'l' or '\''              => 0.22
+  ' ' or '.' or ',' or ':' or 'f' or 't' => 0.28
+  'r' or '(' or ')' or '-' or '²' or '·' => 0.33
+  'c' or 'k' or 's' or 'v' or 'x' or 'y' => 0.5
+  'A'..='Z' or 'w'                       => 0.72
+  'm'                                    => 0.83
+  '←' or '→'                             => 1.0
+  else                                   => 0.56
 }
 
 fn position(tag: Str, x: Str, y: Str) -> Xy {
