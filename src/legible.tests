@@ -3,6 +3,7 @@ import vectors { vec2 }
 import ./key
 import ./puzzle { Level }
 import ./reader { Page }
+import ./sheet
 import ./svg { Xy }
 
 // Returns true if two convex shapes overlap. If they don't, one has an edge that parts them.
@@ -41,6 +42,10 @@ fn clashes(page: Page) -> List<Text> {
       if overlap(label.outline, other.outline) { found.push("{label.words} hits {other.words}") }
     }
 
+    if label.outline.any(at => not (0.0 < at.x < svg.page_width and 0.0 < at.y < svg.page_height)) {
+      found.push("the page's edge hits {label.words}")
+    }
+
     // A halo lets words be read on top of a picture.
     if label.has_halo { continue }
     for (name, outline) in ink {
@@ -57,4 +62,11 @@ test "the faces' names can be read in a crowded unfolding" {
   (level, seed) =
     each((Level.expert, 874), (Level.beginner, 336), (Level.expert, 893), (Level.beginner, 765))
   expect clashes(Page(key.draw(puzzle.make(level, seed), seed))) == []
+}
+
+test "nothing runs into any word of any sheet or key" (level: Level, seed: Int) {
+  set_time_limit(120s)
+  made = puzzle.make(level, seed)
+  expect clashes(Page(sheet.draw(made, seed))) == []
+  expect clashes(Page(key.draw(made, seed))) == []
 }
