@@ -27,4 +27,6 @@
   shortest line that doesn't count. If there's none of one of the last two kinds, it shows two of
   the other.
 - The key shows the tank from the same angle as the sheet, and at the same size.
+- In an unfolding, a face's name keeps clear of the lines, numbers and animals. On a narrow face it
+  may run upward, or be smaller.
 - `--out` replaces a file that's already there.

@@ -1,6 +1,7 @@
 // The gecko and the cricket, drawn from above, as they cling to their walls.
 import markup
 import vectors { vec2 }
+import ./clutter { Mark }
 import ./shapes
 import ./svg { Xy }
 import ./tank { Scene, Spot }
@@ -32,8 +33,10 @@ fn body(wall: Panel, nose: Flat) -> Xy {
   inward * (0.48 * min(high.x - low.x, high.y - low.y))
 }
 
-// Draws the animal with a dot at its nose, which is the point that's measured.
-pub fn Animal.draw(self, wall: Panel, nose: Flat, to_page: fn(Xy) -> Xy) -> Html {
+// An animal on the page. `along` and `across` are the units of x and y in its picture.
+pub type Figure { animal: Animal, nose: Xy, along: Xy, across: Xy }
+
+pub fn Animal.figure(self, wall: Panel, nose: Flat, to_page: fn(Xy) -> Xy) -> Figure {
   tail = body(wall, nose)
   at = to_page(shapes.xy(nose))
   along = (to_page(shapes.xy(nose) + tail) - at) / 100.0
@@ -41,8 +44,24 @@ pub fn Animal.draw(self, wall: Panel, nose: Flat, to_page: fn(Xy) -> Xy) -> Html
 
   // On a large wall, a full-grown animal would hide the lines around it.
   shrink = min(1.0, @most_pixels / (100.0 * max(along.length(), across.length())))
-  picture = if self == :gecko { gecko_picture } else { cricket_picture }
-  Html.join([svg.placed(picture, at, along * shrink, across * shrink), svg.dot(at, 2.6, svg.ink)])
+  Figure { animal: self, nose: at, along: along * shrink, across: across * shrink }
+}
+
+const dot_radius = 2.6
+
+// Draws the animal with a dot at its nose, which is the point that's measured.
+pub fn Figure.draw(self) -> Html {
+  picture = if @animal == :gecko { gecko_picture } else { cricket_picture }
+  Html.join([svg.placed(picture, @nose, @along, @across), svg.dot(@nose, dot_radius, svg.ink)])
+}
+
+// Returns the paper that its dot and its body take up.
+pub fn Figure.marks(self) -> List<Mark> {
+  legs = 25.0 * @across.length()
+  [
+    Mark { from: @nose, to: @nose, reach: vec2(dot_radius, dot_radius) },
+    Mark { from: @nose + @along * 20.0, to: @nose + @along * 80.0, reach: vec2(legs, legs) },
+  ]
 }
 
 test "an animal's tail is on its wall, wherever its nose is" {

@@ -64,6 +64,12 @@ test "the faces' names can be read in a crowded unfolding" {
   expect clashes(Page(key.draw(puzzle.make(level, seed), seed))) == []
 }
 
+// In the first two, a name only fits if it runs upward. In the others, it has to be smaller.
+test "a face's name can be read even if the face is narrow" {
+  seed = each(25, 226, 1826, 6138)
+  expect clashes(Page(key.draw(puzzle.make(:beginner, seed), seed))) == []
+}
+
 test "nothing runs into any word of any sheet or key" (level: Level, seed: Int) {
   set_time_limit(120s)
   made = puzzle.make(level, seed)

@@ -2,6 +2,7 @@
 import markup
 import vectors { vec2 }
 import ./animals { Animal }
+import ./clutter { Mark, Place }
 import ./shapes
 import ./svg { Fit, Font, Frame, Pen, Xy }
 import ./unfolding { Panel, Unfolding }
@@ -65,14 +66,17 @@ pub fn Layout.draw(self, line: Unfolding, pen: Pen) -> Html {
     drawn.add(svg.stroke(outline + [outline[0]], Pen { width: 0.8 }))
   }
 
-  for panel in line.panels {
-    drawn.add(face_name(panel, @outline(panel), [start, corner, end]))
+  var marks = List<Mark>()
+  for figure in [
+    Animal.gecko.figure(line.panels[0], line.start, point => @to_page(point)),
+    Animal.cricket.figure(line.panels[last], line.end, point => @to_page(point)),
+  ] {
+    drawn.add(figure.draw())
+    marks.append(figure.marks())
   }
 
-  drawn.add(Animal.gecko.draw(line.panels[0], line.start, point => @to_page(point)))
-  drawn.add(Animal.cricket.draw(line.panels[last], line.end, point => @to_page(point)))
-
   drawn.add(svg.stroke([start, end], pen))
+  marks.push(Mark { from: start, to: end, reach: vec2(1.5, 1.5) })
   for (from, to) in gaps(line) {
     drawn.add(svg.stroke([start.mix(end, from), start.mix(end, to)], Pen {
       color: off_glass_color,
@@ -83,9 +87,16 @@ pub fn Layout.draw(self, line: Unfolding, pen: Pen) -> Html {
   (across, up) = @sides(line)
   if across.sum() > 0 and up.sum() > 0 {
     drawn.add(svg.stroke([start, corner, end], Pen { color: pen.color, width: 0.9, dashes: "2 3" }))
-    drawn.add(side_length(start, corner, end, across.sum(), pen.color))
-    drawn.add(side_length(end, corner, start, up.sum(), pen.color))
+    for (from, third, length) in [(start, end, across.sum()), (end, start, up.sum())] {
+      at = beside(from, corner, third)
+      drawn.add(side_length(at, length, pen.color))
+      marks.push(Mark { from, to: corner, reach: vec2(0.5, 0.5) })
+      marks.push(Mark { from: at, to: at, reach: number_reach(length) })
+    }
   }
+
+  // The names come last, so that they can keep clear of all the rest.
+  for panel in line.panels { drawn.add(face_name(panel, @outline(panel), marks)) }
 
   drawn
 }
@@ -120,31 +131,42 @@ fn part_on(line: Unfolding, panel: Panel) -> (F64, F64)? {
   if from < to { (from, to) } else { none }
 }
 
-// Names a face in whichever of its corners is farthest from the triangle.
-fn face_name(panel: Panel, outline: [Xy], triangle: [Xy; 3]) -> Html {
-  middle = outline[0].mix(outline[2], 0.5)
-  reach = ((outline[0] - middle).abs() - vec2(15.0, 8.0)).max(vec2(0.0, 0.0))
-  places =
-    [reach, -reach, vec2(reach.x, -reach.y), vec2(-reach.x, reach.y)].map(step => middle + step)
-  place = places.max_by(at => distance_to_triangle(at, triangle)) else panic("a face has corners")
-  svg.text(place + vec2(0.0, 3.5), panel.face.name, Font {
-    size: 10.0,
-    color: svg.faint_ink,
-    anchor: :middle,
-  })
+// The ways to write a face's name, from the best down. A narrow face may have no room for the
+// first.
+table Lettering | size: F64 | is_upward: Bool {
+  level         | 10.0      | false
+  upward        | 10.0      | true
+  small         | 8.0       | false
+  small_upward  | 8.0       | true
 }
 
-fn distance_to_triangle(point: Xy, corners: [Xy; 3]) -> F64 {
-  distances =
-    [0, 1, 2].map(i => shapes.distance_to_segment(point, corners[i], corners[(i + 1) % 3]))
-  min(distances[0], min(distances[1], distances[2]))
+fn Lettering.place(self, outline: [Xy], marks: [Mark]) -> Place {
+  // This holds the widest name, with a little room around it.
+  reach = (if @is_upward { vec2(0.65, 1.25) } else { vec2(1.25, 0.65) }) * @size
+  clutter.clearest_place(outline, reach, marks)
 }
 
-// Labels the triangle's side from `from` to `to`, away from its third corner.
-fn side_length(from: Xy, to: Xy, third: Xy, length: Int, color: Str) -> Html {
-  out = (to - third).normalize_or_zero()
-  at = from.mix(to, 0.5) + out.times(vec2(11.0, 8.0)) + vec2(0.0, 4.0)
-  svg.with_halo(svg.text(at, "{length}", Font {
+// Names a face in the first way that clears the marks, or else in the way that comes nearest.
+fn face_name(panel: Panel, outline: [Xy], marks: [Mark]) -> Html {
+  (lettering, place) = Lettering.all
+      .map(lettering => (lettering, lettering.place(outline, marks)))
+      .max_by(((_, place)) => min(place.gap, 0.0))
+    else panic("there are four ways")
+  direction = if lettering.is_upward { vec2(0.0, -1.0) } else { vec2(1.0, 0.0) }
+  font = Font { size: lettering.size, color: svg.faint_ink }
+  svg.text_along(place.at, direction, panel.face.name, font)
+}
+
+// Returns where to label the triangle's side from `from` to `to`, away from its third corner.
+fn beside(from: Xy, to: Xy, third: Xy) -> Xy {
+  from.mix(to, 0.5) + (to - third).normalize_or_zero().times(vec2(11.0, 8.0))
+}
+
+// Returns half the width and height of a side's length, with its halo.
+fn number_reach(length: Int) -> Xy { vec2(3.2 * F64("{length}".size) + 1.8, 5.8) }
+
+fn side_length(at: Xy, length: Int, color: Str) -> Html {
+  svg.with_halo(svg.text(at + vec2(0.0, 4.0), "{length}", Font {
     size: 11.0,
     color,
     is_bold: true,

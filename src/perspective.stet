@@ -162,11 +162,8 @@ fn View.no_lid(self) -> Html {
 
 fn View.animal(self, animal: Animal, spot: Spot) -> Html {
   wall = unfolding.upright(@tank, spot.wall)
-  animal.draw(
-    wall,
-    wall.place(@tank, spot.point),
-    point => @to_page(shapes.fold(@tank, wall, point)),
-  )
+  nose = wall.place(@tank, spot.point)
+  animal.figure(wall, nose, point => @to_page(shapes.fold(@tank, wall, point))).draw()
 }
 
 fn View.edges(self, is_near: Bool) -> Html {

@@ -49,6 +49,6 @@ pub fn draw(animal: Animal, scene: Scene, frame: Frame) -> Html {
       "← {wall.east.opposite().name} · {wall.east.name} →",
       Font { size: 11.0, color: svg.faint_ink, anchor: :middle },
     ),
-    animal.draw(wall, nose, point => fit.to_page(point)),
+    animal.figure(wall, nose, point => fit.to_page(point)).draw(),
   ])
 }
