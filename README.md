@@ -59,7 +59,7 @@ unfoldings, and not walks of any shape. They say nothing of a run that panics or
 - The words and pictures, which are read back from the SVG of those 24 puzzles: the story, the
   answers and their working, the choice of unfoldings, the tank's labels, the animals' places, the
   routes in perspective, the wall cards, and each unfolding's faces, scale and red part. Both pages
-  have to show the tank from the same angle.
+  have to show the tank from the same angle, with glass that can be seen through.
 - That no word is hidden by another, or by a line or an animal. This is tried on seeds drawn at
   random, with Helvetica's letter widths.
 

@@ -123,6 +123,12 @@ pub fn DrawnTank.expect_shows(self, scene: Scene) {
     expect @color(spot.wall) == Text(animal.tint)
   }
 
+  // An animal on a far wall is seen through the glass. Only the floor has nothing behind it.
+  floor = @outline(:floor).0
+  expect @picture.fills.all(
+    fill => fill.opacity <= 0.5 or fill.corners.all(corner => floor.has(corner))
+  )
+
   is_open = scene.tank.style == :open_top
   expect (@color(:lid) is none) == is_open
   expect @picture.labels.any(label => label.words == "no lid") == is_open

@@ -8,7 +8,7 @@ import ./tank { Face, Scene, Spot, Style, Tank }
 pub data Label { at: Xy, words: Text, color: Text, outline: List<Xy>, has_halo: Bool }
 
 pub data Stroke { points: List<Xy>, color: Text, width: F64, is_dashed: Bool }
-pub data Fill { corners: List<Xy>, color: Text }
+pub data Fill { corners: List<Xy>, color: Text, opacity: F64 }
 pub data Figure { animal: Animal, nose: Xy, outline: List<Xy> }
 
 pub data Page {
@@ -36,7 +36,11 @@ pub fn Page.new(source: Str) -> Page {
         is_dashed: attribute(tag, "stroke-dasharray") != "none",
       })
     } else if tag.starts_with("polygon ") {
-      page.fills.push(Fill { corners: points(tag), color: attribute(tag, "fill") })
+      page.fills.push(Fill {
+        corners: points(tag),
+        color: attribute(tag, "fill"),
+        opacity: decimal(attribute(tag, "fill-opacity")),
+      })
     } else if tag.starts_with("circle ") {
       page.dots.push(position(tag, "cx", "cy"))
     } else if tag.starts_with("g transform=\"matrix") {
