@@ -7,6 +7,13 @@
 - **Which faces are "allowed"?** Those that are glass. The four walls always are. A tank may have
   an open top or a floor of sand, and its sheet says so.
 - **Does a line that just touches a corner leave its faces?** We say no, since a gecko could walk it.
+  It never changes an answer, only the key's other unfoldings and its count of them.
+- **Should the winner also beat the second-best route by a margin?** We only ask that it's strictly
+  shorter. In about one expert puzzle in seven it wins by under a millimeter, so a pupil has to
+  calculate, and can't measure. A margin would change the puzzles of those seeds (rule 7).
+- **Do beginners need more varied answers?** Few whole-number triangles fit a 30 cm tank. The first
+  1,000 seeds have 13 different answers, and two in three are 20, 25, 29 or 30. Larger tanks would
+  give more, but would change every beginner's puzzle (rule 7).
 
 ## What must always hold
 1. No walk over the glass is shorter than the key's answer, and lengths are compared exactly.
@@ -28,5 +35,5 @@
   the other.
 - The key shows the tank from the same angle as the sheet, and at the same size.
 - In an unfolding, a face's name keeps clear of the lines, numbers and animals. On a narrow face it
-  may run upward, or be smaller.
+  may run upward, or be smaller. A side's number is written on top, and may cover part of an animal.
 - `--out` replaces a file that's already there.
