@@ -1,19 +1,7 @@
 # Notes
 
 ## Open questions about the spec
-- **Which route is "the obvious one"?** We take the shortest of the routes that cross the fewest
-  faces: two faces if the walls are neighbors, and three if they face each other. An "unexpected"
-  route crosses more faces than that.
-- **Which faces are "allowed"?** Those that are glass. The four walls always are. A tank may have
-  an open top or a floor of sand, and its sheet says so.
-- **Does a line that just touches a corner leave its faces?** We say no, since a gecko could walk it.
-  It never changes an answer, only the key's other unfoldings and its count of them.
-- **Should the winner also beat the second-best route by a margin?** We only ask that it's strictly
-  shorter. In about one expert puzzle in seven it wins by under a millimeter, so a pupil has to
-  calculate, and can't measure. A margin would change the puzzles of those seeds (rule 7).
-- **Do beginners need more varied answers?** Few whole-number triangles fit a 30 cm tank. The first
-  1,000 seeds have 13 different answers, and two in three are 20, 25, 29 or 30. Larger tanks would
-  give more, but would change every beginner's puzzle (rule 7).
+None.
 
 ## What must always hold
 1. No walk over the glass is shorter than the key's answer, and lengths are compared exactly.
@@ -24,8 +12,20 @@
 6. The sheet gives all the measurements that a pupil needs, and the key answers that same puzzle.
 7. A level and a seed give the same puzzle in every version, since a key may be printed weeks after
    its sheet.
+8. Pupils within six places of each other can't copy: on each question, their answers are at least
+   1 cm apart.
+9. A pupil's sheet, key and line in the marking list are all of one puzzle, the one that `sheet` and
+   `key` make for that level and seed.
 
 ## Other rules
+- The obvious route is the shortest of those that cross the fewest faces: two faces if the walls are
+  neighbors, and three if they face each other. An "unexpected" route crosses more.
+- The allowed faces are those that are glass. The four walls always are. A tank may have an open top
+  or a floor of sand, and its sheet says so.
+- A line that just touches a corner doesn't leave its faces, since a gecko could walk it.
+- The winner is strictly shorter than the second-best route, but needs no margin over it. It may win
+  by under a millimeter.
+- Beginners get no larger tank than 30 cm, though that leaves them few different answers.
 - The seed chooses whether the tank is all glass, has no lid or has a sand floor, each as often.
 - The animals sit on two different walls, never on the floor or the lid. Their noses are a whole
   number of centimeters from each edge, and 2 cm at least. The glass has no thickness.
@@ -37,3 +37,23 @@
 - In an unfolding, a face's name keeps clear of the lines, numbers and animals. On a narrow face it
   may run upward, or be smaller. A side's number is written on top, and may cover part of an animal.
 - `--out` replaces a file that's already there.
+
+### A class
+- The first pupil gets the given seed. Each later one gets the lowest seed above the previous pupil's
+  whose puzzle, at their own level, clashes with none of the six before them, at any level.
+- Two puzzles clash if their exact answers to question 1 are less than 1 cm apart, or those to
+  question 2 are. 29 and 30 don't clash.
+- The names file may have a leading byte order mark, a carriage return at the end of any line, spaces
+  around a name or a level, and lines of only spaces and tabs. Only U+0020 counts as a space, and
+  spaces inside a name are kept. Two pupils may share a name.
+- A line is bad if it has a second tab, a level that isn't spelled as `--level` takes it, or a name
+  that's empty, has over 40 code points or has a control character (U+0000 to U+001F and U+007F to
+  U+009F). The first bad line is reported, by its number among all of the file's lines.
+- A class is refused if it would need a seed above the largest. A refused class writes nothing, and
+  no failure prints a list.
+- sheets.html has no answers anywhere. Each sheet or key is its puzzle's usual page, with the pupil's
+  name and place above the heading, and prints on exactly one A4 page. A name that might not fit is
+  written smaller.
+- Both files are written in full before either replaces an old one, so that a full disk doesn't leave
+  new sheets beside old keys.
+- `sheet` and `key` refuse `--names`.
