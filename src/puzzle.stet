@@ -54,7 +54,7 @@ spec fn is_a_centimeter_less(shorter: Int, longer: Int) -> Bool {
 }
 
 // Returns true if √longer ≥ √shorter + 1. Both sides are squared twice, to keep it exact.
-fn saves_a_centimeter(shorter: Int, longer: Int) -> Bool {
+pub fn saves_a_centimeter(shorter: Int, longer: Int) -> Bool {
   claim if result { is_a_centimeter_less(shorter, longer) }
 
   slack = longer - shorter - 1
