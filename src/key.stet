@@ -155,7 +155,7 @@ fn describe_sum(pieces: [Int]) -> Text {
 
 fn length(line: Unfolding) -> F64 { F64(line.squared_length()).sqrt() }
 
-fn describe_length(line: Unfolding) -> Text {
+pub fn describe_length(line: Unfolding) -> Text {
   value = if whole_length(line) is some(whole) {
     "= {whole}"
   } else {
@@ -165,4 +165,4 @@ fn describe_length(line: Unfolding) -> Text {
   "√{line.squared_length()} {value} cm"
 }
 
-fn describe_faces(line: Unfolding) -> Text { line.faces().map(face => face.name).join(" → ") }
+pub fn describe_faces(line: Unfolding) -> Text { line.faces().map(face => face.name).join(" → ") }

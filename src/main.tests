@@ -76,3 +76,95 @@ test "the key answers both of the sheet's questions, in the tank that it describ
     }
   })
 }
+
+fn run_class(names: Str, options: Str = "") -> CommandResult {
+  write_file("names.txt", names)
+  run_command("class --names names.txt {options}")
+}
+
+fn listing(lines: [Text]) -> CommandResult {
+  heading = "Place\tName\tLevel\tPuzzle\tQuestion 1\tQuestion 2\tRoute"
+  CommandResult { stdout: "{heading}\n{lines.join("\n")}\n" }
+}
+
+test "a class's marking list is printed, from the first beginner's puzzle on" with scenarios {
+  with_tool(() => {
+    expect run_class("Ada\nBen\nCleo\nDev\nEli\nFay\nGus\nHana\nIvo\n") == listing([
+      "1\tAda\tbeginner\t1\t√745 ≈ 27.29 cm\t√625 = 25 cm\tright → lid → back",
+      "2\tBen\tbeginner\t2\t√530 ≈ 23.02 cm\t√400 = 20 cm\tleft → lid → back",
+      "3\tCleo\tbeginner\t3\t√1557 ≈ 39.46 cm\t√1225 = 35 cm\tright → lid → front",
+      "4\tDev\tbeginner\t4\t√964 ≈ 31.05 cm\t√900 = 30 cm\tback → floor → right",
+      "5\tEli\tbeginner\t8\t√1033 ≈ 32.14 cm\t√841 = 29 cm\tback → lid → left",
+      "6\tFay\tbeginner\t9\t√1972 ≈ 44.41 cm\t√1600 = 40 cm\tback → lid → right",
+      "7\tGus\tbeginner\t20\t√361 = 19 cm\t√289 = 17 cm\tleft → lid → front",
+      "8\tHana\tbeginner\t24\t√738 ≈ 27.17 cm\t√676 = 26 cm\tback → lid → left",
+      "9\tIvo\tbeginner\t27\t√530 ≈ 23.02 cm\t√400 = 20 cm\tfront → lid → right",
+    ])
+  })
+}
+
+test "a class takes a level and a first seed, and two pupils may share a name" with scenarios {
+  with_tool(() => {
+    expect run_class("Sam\nSam\nLee", "--level intermediate --seed 55") == listing([
+      "1\tSam\tintermediate\t55\t√2960 ≈ 54.41 cm\t√2690 ≈ 51.87 cm\tright → back → lid → left",
+      "2\tSam\tintermediate\t57\t√3856 ≈ 62.10 cm\t√3362 ≈ 57.98 cm\tfront → floor → left → back",
+      "3\tLee\tintermediate\t59\t√2353 ≈ 48.51 cm\t√2245 ≈ 47.38 cm\tleft → back → lid → front",
+    ])
+  })
+}
+
+const pasted_names = "\u{feff}Zoë O'Neil\texpert\r\n\r\n  Tom & <Jo> \t\r\n \t \r\nMaria-Magdalena Wojciechowska-Núñez Lowe\t beginner \r\nNg, Kim\r\n"
+
+test "a class may be pasted from a spreadsheet, with pupils at their own levels" with scenarios {
+  with_tool(() => {
+    expect run_class(pasted_names, "-l intermediate -s 2") == listing([
+      "1\tZoë O'Neil\texpert\t2\t√6890 ≈ 83.01 cm\t√6370 ≈ 79.81 cm\tfront → floor → left → lid → back",
+      "2\tTom & <Jo>\tintermediate\t3\t√2180 ≈ 46.69 cm\t√1882 ≈ 43.38 cm\tfront → floor → right → back",
+      "3\tMaria-Magdalena Wojciechowska-Núñez Lowe\tbeginner\t4\t√964 ≈ 31.05 cm\t√900 = 30 cm\tback → floor → right",
+      "4\tNg, Kim\tintermediate\t5\t√3418 ≈ 58.46 cm\t√3204 ≈ 56.60 cm\tright → lid → back → left",
+    ])
+  })
+}
+
+test "a class that can't be made exits with 2, and says why" with scenarios {
+  (names, options, reason): (Text, Text, Text) = each(
+    (
+      "Ada\n\nBen\thard\nCleo\n",
+      "",
+      "line 3: the level has to be one of beginner, intermediate, expert",
+    ),
+    (
+      "Ada\nMaria-Magdalena Wojciechowska-Núñez Lowes\n",
+      "",
+      "line 2: the name has more than 40 characters",
+    ),
+    ("\n", "", "there are no pupils"),
+    (List.filled_by(61, i => "Pupil {i + 1}\n").join(""), "", "there are more than 60 pupils"),
+    (
+      "Ada\nBen\n",
+      "--seed 9223372036854775807",
+      "the pupil in place 2 would need a seed above the largest",
+    ),
+  )
+  with_tool(() => {
+    expect run_class(names, options) == CommandResult { exit_code: 2, stderr: "gecko: {reason}\n" }
+  })
+}
+
+test "a class needs --names, and a sheet or a key refuses it" with scenarios {
+  arguments = each("class", "class names.txt", "sheet --names names.txt", "key --names names.txt")
+  with_tool(() => {
+    write_file("names.txt", "Ada\n")
+    ran = run_command(arguments)
+    expect ran.exit_code == 2 and ran.stdout == "" and ran.stderr != ""
+  })
+}
+
+test "names that can't be read as UTF-8 exit with 1" with scenarios {
+  file = each("missing.txt", "latin1.txt")
+  with_tool(() => {
+    write_file("latin1.txt", ['Z', 'o', 0xeb])
+    ran = run_command("class --names {file}")
+    expect ran.exit_code == 1 and ran.stdout == "" and ran.stderr.contains(file)
+  })
+}
