@@ -11,9 +11,10 @@ import ./unfolding { Unfolding }
 const winner_pen = Pen { color: "#d6246e", width: 3.0 }
 const obvious_pen = Pen { color: "#2f62b5", width: 1.6 }
 
-pub fn draw(puzzle: Puzzle, seed: Int) -> Text {
+pub fn draw(puzzle: Puzzle, seed: Int, name_tag: Html = "") -> Html {
   view = page.tank_view(puzzle, top: 112.0)
   body = Html.join([
+    name_tag,
     view.draw(puzzle.scene),
     view.route(puzzle.obvious, obvious_pen),
     view.route(puzzle.winner, winner_pen),

@@ -32,7 +32,7 @@ test "the key compares four different unfoldings, and skips no shorter route" {
   }
 }
 
-fn read_key(edition: Edition) -> Page { Page(draw(edition.puzzle(), edition.seed)) }
+fn read_key(edition: Edition) -> Page { Page(draw(edition.puzzle(), edition.seed).xml()) }
 
 // Checks "√400 = 20 cm" or "√200 ≈ 14.14 cm".
 fn expect_root(words: Str, squared: Int) {
@@ -164,7 +164,8 @@ test "each answer's color follows its own route over the tank, dashed on the far
 test "the key shows the tank just as the sheet does" {
   edition = each(editions())
   on_key = DrawnTank(read_key(edition).part(drawn_tank.on_key))
-  on_sheet = DrawnTank(Page(sheet.draw(edition.puzzle(), edition.seed)).part(drawn_tank.on_sheet))
+  on_sheet =
+    DrawnTank(Page(sheet.draw(edition.puzzle(), edition.seed).xml()).part(drawn_tank.on_sheet))
   expect on_key.near_side == on_sheet.near_side
 
   shift = on_key.corners[0] - on_sheet.corners[0]

@@ -1,6 +1,7 @@
 // Checks that every word on a page can be read.
 import vectors { vec2 }
 import ./key
+import ./page { name_tag }
 import ./puzzle { Level }
 import ./reader { Page }
 import ./sheet
@@ -61,18 +62,28 @@ test "the faces' names can be read in a crowded unfolding" {
   set_time_limit(120s)
   (level, seed) =
     each((Level.expert, 874), (Level.beginner, 336), (Level.expert, 893), (Level.beginner, 765))
-  expect clashes(Page(key.draw(puzzle.make(level, seed), seed))) == []
+  expect clashes(Page(key.draw(puzzle.make(level, seed), seed).xml())) == []
 }
 
 // In the first two, a name only fits if it runs upward. In the others, it has to be smaller.
 test "a face's name can be read even if the face is narrow" {
   seed = each(25, 226, 1826, 6138)
-  expect clashes(Page(key.draw(puzzle.make(:beginner, seed), seed))) == []
+  expect clashes(Page(key.draw(puzzle.make(:beginner, seed), seed).xml())) == []
 }
 
 test "nothing runs into any word of any sheet or key" (level: Level, seed: Int) {
   set_time_limit(120s)
   made = puzzle.make(level, seed)
-  expect clashes(Page(sheet.draw(made, seed))) == []
-  expect clashes(Page(key.draw(made, seed))) == []
+  expect clashes(Page(sheet.draw(made, seed).xml())) == []
+  expect clashes(Page(key.draw(made, seed).xml())) == []
+}
+
+test "a pupil's name and place touch nothing, even with the longest name and seed" {
+  (name, seed) = (each("I", "m", "W").repeat(40), Int.min_value())
+  (made, tag) = (puzzle.make(:intermediate, seed), name_tag(60, name))
+  for drawing in [sheet.draw(made, seed, tag), key.draw(made, seed, tag)] {
+    named = Page(drawing.xml())
+    expect named.label(name).words == name and named.label("Place").words == "Place 60"
+    expect clashes(named) == []
+  }
 }

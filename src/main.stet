@@ -1,5 +1,6 @@
 import cli
 import io
+import markup
 import ./key
 import ./marking
 import ./puzzle { Level }
@@ -51,7 +52,7 @@ fn main() -> u8 {
   0
 }
 
-fn put_page(drawing: Str, out: Path?) { io.save_or_print(out, add => add(drawing)) }
+fn put_page(drawing: Html, out: Path?) { io.save_or_print(out, add => add(drawing.xml())) }
 
 fn make_class(names: Path, level: Level, first_seed: Int) {
   seats = seating.deal(roster.parse(io.read_text(names), level), first_seed)

@@ -7,9 +7,10 @@ import ./svg { Font, Frame, Pen }
 import ./tank { Scene }
 import ./wall_card
 
-pub fn draw(puzzle: Puzzle, seed: Int) -> Text {
+pub fn draw(puzzle: Puzzle, seed: Int, name_tag: Html = "") -> Html {
   view = page.tank_view(puzzle, top: 246.0)
   body = Html.join([
+    name_tag,
     story(puzzle.scene),
     view.draw(puzzle.scene),
     wall_card.draw(:gecko, puzzle.scene, Frame {

@@ -4,7 +4,7 @@ import ./reader { Page, numbers }
 import ./samples { Edition, editions }
 import ./tank { Face }
 
-fn read_sheet(edition: Edition) -> Page { Page(draw(edition.puzzle(), edition.seed)) }
+fn read_sheet(edition: Edition) -> Page { Page(draw(edition.puzzle(), edition.seed).xml()) }
 
 test "the story and the picture both give the puzzle's tank" {
   edition = each(editions())

@@ -121,12 +121,11 @@ pub fn paragraph(at: Xy, lines: [Text], font: Font = Font {}) -> Html {
   drawn
 }
 
-pub fn document(title: Str, body: Html) -> Text {
-  whole: Html = """
+pub fn document(title: Str, body: Html) -> Html {
+  """
     <svg xmlns="http://www.w3.org/2000/svg" width="210mm" height="297mm" viewBox="0 0 {number(page_width)} {number(page_height)}" font-family="Helvetica, Arial, sans-serif" stroke-linecap="round" stroke-linejoin="round">
     <title>{title}</title>
     <rect width="100%" height="100%" fill="white"/>
     {body}</svg>\n
     """
-  whole.xml()
 }
