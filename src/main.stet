@@ -1,19 +1,21 @@
 import cli
+import file_changes
 import io
 import markup
+import ./booklet
 import ./key
 import ./marking
 import ./puzzle { Level }
 import ./roster
-import ./seating
+import ./seating { Seat }
 import ./sheet
 
 // Makes a shortest-path puzzle on a glass box, as a page of SVG.
 data Options {
   command: Command,
   level: Level = :beginner,  // how hard the puzzle is
-  seed: Int = 1,             // which puzzle to make
-  out: cli.File?,            // save the page here, and don't print it
+  seed: Int = 1,  // which puzzle to make
+  out: cli.File?,  // save the page here and don't print it, or save a class's pages in this folder
 }
 
 type Command =
@@ -38,7 +40,7 @@ fn main() -> u8 {
     match options.command {
       :sheet => put_page(sheet.draw(puzzle.make(level, seed), seed), out)
       :key => put_page(key.draw(puzzle.make(level, seed), seed), out)
-      :class(class) => make_class(class.names.path(), level, seed)
+      :class(class) => make_class(class.names.path(), level, seed, out)
     }
   } catch e {
     return match e {
@@ -54,7 +56,19 @@ fn main() -> u8 {
 
 fn put_page(drawing: Html, out: Path?) { io.save_or_print(out, add => add(drawing.xml())) }
 
-fn make_class(names: Path, level: Level, first_seed: Int) {
+fn make_class(names: Path, level: Level, first_seed: Int, out: Path?) {
   seats = seating.deal(roster.parse(io.read_text(names), level), first_seed)
+  if out is some(folder) { save_booklets(seats, folder) }
   io.write_stdout(marking.with_tabs(seats))
+}
+
+// Neither file replaces an old one until both are written, since new sheets beside old keys would
+// be marked wrongly.
+fn save_booklets(seats: [Seat], path: Path) {
+  folder = io.Folder.open_or_create(path)
+  file_changes.save_many((edit batch) => {
+    options = file_changes.SaveOptions { mode: 0o666 }  // as for a single page
+    batch.stage(folder, "sheets.html", options, add => add(booklet.sheets(seats).text()))
+    batch.stage(folder, "keys.html", options, add => add(booklet.keys(seats).text()))
+  })
 }

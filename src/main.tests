@@ -1,7 +1,7 @@
 // These tests run the real main on a simulated machine.
 import server/scenarios { CommandResult, read_file, run_command, write_file }
 import ./model
-import ./reader { numbers }
+import ./reader { between, numbers }
 
 fn with_tool(scene: fn()) { scenarios.run(main, autostart: false, scene) }
 
@@ -117,7 +117,7 @@ const pasted_names = "\u{feff}Zoë O'Neil\texpert\r\n\r\n  Tom & <Jo> \t\r\n \t 
 
 test "a class may be pasted from a spreadsheet, with pupils at their own levels" with scenarios {
   with_tool(() => {
-    expect run_class(pasted_names, "-l intermediate -s 2") == listing([
+    expect run_class(pasted_names, "-l intermediate -s 2 -o set") == listing([
       "1\tZoë O'Neil\texpert\t2\t√6890 ≈ 83.01 cm\t√6370 ≈ 79.81 cm\tfront → floor → left → lid → back",
       "2\tTom & <Jo>\tintermediate\t3\t√2180 ≈ 46.69 cm\t√1882 ≈ 43.38 cm\tfront → floor → right → back",
       "3\tMaria-Magdalena Wojciechowska-Núñez Lowe\tbeginner\t4\t√964 ≈ 31.05 cm\t√900 = 30 cm\tback → floor → right",
@@ -126,7 +126,7 @@ test "a class may be pasted from a spreadsheet, with pupils at their own levels"
   })
 }
 
-test "a class that can't be made exits with 2, and says why" with scenarios {
+test "a class that can't be made exits with 2, says why and writes nothing" with scenarios {
   (names, options, reason): (Text, Text, Text) = each(
     (
       "Ada\n\nBen\thard\nCleo\n",
@@ -147,7 +147,9 @@ test "a class that can't be made exits with 2, and says why" with scenarios {
     ),
   )
   with_tool(() => {
-    expect run_class(names, options) == CommandResult { exit_code: 2, stderr: "gecko: {reason}\n" }
+    ran = run_class(names, "--out set {options}")
+    expect ran == CommandResult { exit_code: 2, stderr: "gecko: {reason}\n" }
+    expect read_file("set/sheets.html") is none and read_file("set/keys.html") is none
   })
 }
 
@@ -166,5 +168,100 @@ test "names that can't be read as UTF-8 exit with 1" with scenarios {
     write_file("latin1.txt", ['Z', 'o', 0xeb])
     ran = run_command("class --names {file}")
     expect ran.exit_code == 1 and ran.stdout == "" and ran.stderr.contains(file)
+  })
+}
+
+fn saved(path: Str) -> Text { read_file(path) else panic("{path} wasn't saved") }
+
+// Returns what's inside each element of this kind.
+fn contents(html: Str, tag: Str) -> List<Text> {
+  html.split_text("<{tag}>")[1..].map(rest => Text(rest.cut_text("</{tag}>").0))
+}
+
+fn unescaped(html: Str) -> Text {
+  expect not html.has('<')
+  html.replace("&lt;", "<").replace("&gt;", ">").replace("&#39;", "'").replace("&amp;", "&")
+}
+
+// Returns the file's pictures, which have to run to the end of its body.
+fn pictures(html: Str) -> List<Text> {
+  between(html, "<body>", "</body>").split_text("<svg ")[1..].map(rest => "<svg {rest}")
+}
+
+// Checks that a picture has this name and place, and returns it without them.
+fn without_tag(picture: Str, place: Str, name: Str) -> Text {
+  (before, some(tagged)) = picture.cut_text("<g class=\"name\">") else panic("there's no name")
+  expect unescaped(between(tagged, ">", "</text>")) == name
+  (_, some(after)) = tagged.cut_text(">Place {place}</text>\n") else panic("there's no place")
+  before + after
+}
+
+test "each pupil's sheet, key and line are those of the puzzle that the list names" with scenarios {
+  set_time_limit(120s)
+
+  // The second class has to skip some seeds.
+  (names, options): (Text, Text) =
+    each((pasted_names, "-l intermediate -s 2"), ("A\nA\n</svg>&lt;\nD\nE\nF\nG", ""))
+  with_tool(() => {
+    ran = run_class(names, "{options} --out year/set")
+    expect ran == run_class(names, options)
+    rows = ran.stdout.lines()[1..].map(line => line.split('\t').map(cell => Text(cell)))
+    (sheets, keys) =
+      (pictures(saved("year/set/sheets.html")), pictures(saved("year/set/keys.html")))
+    expect rows.size >= 4 and sheets.size == rows.size and keys.size == rows.size
+
+    for i, row in rows {
+      [place, name, level, seed, first, second, route] = row else panic("there are seven columns")
+      expect without_tag(sheets[i], place, name) == run_command("sheet -l {level} -s {seed}").stdout
+      expect without_tag(keys[i], place, name) == run_command("key -l {level} -s {seed}").stdout
+
+      key = reader.Page(keys[i])
+      expect key.lines_under(key.label("The obvious walk"))[0] == first
+      expect key.lines_under(key.label("The shortest walk"))[..2] == [second, route]
+    }
+  })
+}
+
+test "the keys begin with the marking list, and the sheets have no answers" with scenarios {
+  with_tool(() => {
+    printed = run_class(pasted_names, "--out set").stdout.lines()
+    rows = contents(between(saved("set/keys.html"), "<body>", "<svg "), "tr")
+    expect rows.size == printed.size
+    for i, row in rows {
+      cells = contents(row, if i == 0 { "th" } else { "td" })
+      expect cells.map(cell => unescaped(cell)).join("\t") == printed[i]
+    }
+
+    sheets = saved("set/sheets.html")
+    expect between(sheets, "<body>", "<svg ").is_blank() and not sheets.contains("√")
+  })
+}
+
+test "a class's pages replace the old ones, and leave other files alone" with scenarios {
+  with_tool(() => {
+    expect run_class("Ada\nBen\n", "--out set").exit_code == 0
+    write_file("set/notes.txt", "mine")
+    expect run_class("Cleo\n", "--out set") == run_class("Cleo\n", "--out fresh")
+    expect saved("set/sheets.html") == saved("fresh/sheets.html")
+    expect saved("set/keys.html") == saved("fresh/keys.html")
+    expect saved("set/notes.txt") == "mine"
+  })
+}
+
+test "a folder that can't be made exits with 1, and prints no list" with scenarios {
+  with_tool(() => {
+    ran = run_class("Ada\n", "--out names.txt")
+    expect ran.exit_code == 1 and ran.stdout == "" and ran.stderr.contains("names.txt")
+  })
+}
+
+test "a disk with room for the sheets but not the keys keeps the old pair" with scenarios {
+  with_tool(() => {
+    expect run_class("Ada\n", "--out set").exit_code == 0
+    (sheets, keys) = (saved("set/sheets.html"), saved("set/keys.html"))
+    scenarios.main_host().edit_disk((edit disk) => { disk.free_bytes = sheets.size + 4096 })
+    ran = run_class("Ben\n", "--seed 2 --out set")
+    expect ran.exit_code == 1 and ran.stdout == "" and ran.stderr.contains("keys.html")
+    expect saved("set/sheets.html") == sheets and saved("set/keys.html") == keys
   })
 }
