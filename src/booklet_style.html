@@ -14,7 +14,7 @@ tr { break-inside: avoid }
 th, td { padding: 6px 4px; border-bottom: 1px solid #c9d9e0; text-align: left; vertical-align: top; white-space: nowrap }
 th { border-bottom-color: #24323a }
 
-/* Only a name and a route may wrap. */
-td:nth-child(2) { min-width: 9em; white-space: pre-wrap; overflow-wrap: anywhere }
-td:last-child { white-space: normal }
+/* Only a name and a route may wrap, and a long name leaves room for the routes. */
+td:nth-child(2) { width: 20%; min-width: 8em; white-space: pre-wrap; overflow-wrap: anywhere }
+td:last-child { min-width: 8em; white-space: normal }
 </style>
