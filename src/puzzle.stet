@@ -45,7 +45,7 @@ pub fn whole_length(line: Unfolding) -> Int? {
 
 // Returns true if √longer ≥ √shorter + 1, said without roots: add 1 to any fraction that's at most
 // √shorter, and it's at most √longer.
-spec fn is_a_centimeter_less(shorter: Int, longer: Int) -> Bool {
+pub spec fn is_a_centimeter_less(shorter: Int, longer: Int) -> Bool {
   every part: Int, whole: Int {
     if part >= 0 and whole > 0 and part * part <= shorter * whole * whole {
       (part + whole) * (part + whole) <= longer * whole * whole

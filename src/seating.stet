@@ -1,5 +1,5 @@
 // Deals puzzles to a class, so that nobody can copy an answer from a neighbor.
-import ./puzzle { Puzzle, saves_a_centimeter }
+import ./puzzle { Puzzle, is_a_centimeter_less, saves_a_centimeter }
 import ./roster { Pupil }
 
 const neighbor_count = 6
@@ -11,19 +11,51 @@ pub type Seat {
   pub readonly seed: Int,
   pub readonly puzzle: Puzzle,
 }
+  claim @puzzle == puzzle.make(@puzzle.level, @seed)
 
 // The pupil in this place would need a seed above the largest.
 pub data OutOfSeeds { place: Int }
+
+// Returns true if the answers to question 1 are at least 1 cm apart, and so are those to
+// question 2.
+spec fn cannot_copy(a: Puzzle, b: Puzzle) -> Bool {
+  are_apart(a.obvious.squared_length(), b.obvious.squared_length())
+    and are_apart(a.winner.squared_length(), b.winner.squared_length())
+}
+
+spec fn are_apart(a: Int, b: Int) -> Bool {
+  is_a_centimeter_less(a, b) or is_a_centimeter_less(b, a)
+}
 
 // Returns true if two lengths, given as their squares, are less than 1 cm apart.
 fn are_close(a: Int, b: Int) -> Bool { not saves_a_centimeter(min(a, b), max(a, b)) }
 
 fn clash(a: Puzzle, b: Puzzle) -> Bool {
+  claim result or cannot_copy(a, b)
+
   are_close(a.obvious.squared_length(), b.obvious.squared_length())
     or are_close(a.winner.squared_length(), b.winner.squared_length())
 }
 
 pub fn deal(pupils: [Pupil], first_seed: Int) -> List<Seat> {
+  claim if succeeds {
+    result.size == pupils.size and every i, seat in result {
+      seat.place == i + 1 and seat.name == pupils[i].name and seat.puzzle.level == pupils[i].level
+    }
+  }
+
+  claim if succeeds and pupils.size > 0 { result[0].seed == first_seed }
+  claim if succeeds {
+    every i in 1..result.size { result[i - 1].seed < result[i].seed }
+  }
+
+  // This spells out its six, so that a slip in `neighbor_count` can't change it too.
+  claim if succeeds {
+    every i in 0..result.size, j in 0..i {
+      if i - j <= 6 { cannot_copy(result[j].puzzle, result[i].puzzle) }
+    }
+  }
+
   var seats = List<Seat>()
   for at, pupil in pupils {
     place = at + 1
@@ -37,6 +69,18 @@ pub fn deal(pupils: [Pupil], first_seed: Int) -> List<Seat> {
 
 // Takes the first seed, from `lowest` up, whose puzzle clashes with no neighbor's.
 fn find_seat(pupil: Pupil, place: Int, lowest: Int, neighbors: [Seat]) -> Seat {
+  claim if succeeds {
+    result.place == place and result.name == pupil.name and result.puzzle.level == pupil.level
+  }
+
+  claim if succeeds {
+    if neighbors.is_empty() { result.seed == lowest } else { result.seed >= lowest }
+  }
+
+  claim if succeeds {
+    every neighbor in neighbors { cannot_copy(neighbor.puzzle, result.puzzle) }
+  }
+
   var seed = lowest
   loop {
     made = puzzle.make(pupil.level, seed)
