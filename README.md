@@ -23,6 +23,29 @@ seed is any 64-bit integer, and 1 by default. Without `--out`, the page is print
 | `intermediate` | 4 faces | 15 to 45 cm | usually a square root |
 | `expert` | 5 faces | 18 to 60 cm | usually a square root |
 
+## Making a class
+
+Put 1 to 60 pupils in a UTF-8 file, one to a line, in seating order. A name has up to 40 characters,
+and may be followed by a tab and that pupil's own level. The others get `--level`.
+
+    $ printf 'Ada\nBen\nCleo\tintermediate\n' > names.txt
+    $ tmp/gecko class --names names.txt --level beginner --seed 1 --out tmp/set
+    Place  Name  Level         Puzzle  Question 1        Question 2        Route
+    1      Ada   beginner      1       √745 ≈ 27.29 cm   √625 = 25 cm      right → lid → back
+    2      Ben   beginner      2       √530 ≈ 23.02 cm   √400 = 20 cm      left → lid → back
+    3      Cleo  intermediate  3       √2180 ≈ 46.69 cm  √1882 ≈ 43.38 cm  front → floor → right → back
+
+This marking list is always printed, with tabs between its columns. The first pupil gets the seed.
+Each later one gets the next seed whose answers are both at least 1 cm from those of the six pupils
+before. To make one pupil's puzzle again, give `sheet` or `key` the level and number on their line.
+
+`--out` names a folder for two files, which you print from a browser on A4. **sheets.html** has each
+pupil's sheet, with their name and place. **keys.html** has the marking list and then each key. A
+class takes under a second, unless it has experts: 60 of those take about 20 seconds.
+
+The exit code is 2 for a wrong command line, a bad line in the file, too few or too many pupils, or
+a class that runs out of seeds. It's 1 if the names can't be read or the pages can't be written.
+
 ## What's proved
 
 These hold for every tank, of any size.
@@ -42,8 +65,16 @@ The search checks each tank as it runs. It's proved to keep none unless the winn
 level's number of faces, crosses more than the obvious route and is at least 1 cm shorter, and for a
 beginner, is a whole number long.
 
-The proofs stop at the puzzle's numbers, and don't reach the pages. They compare straight lines on
-unfoldings, and not walks of any shape. They say nothing of a run that panics or never ends.
+In every class that's made:
+
+- Pupils within six places of each other have exact answers that are at least 1 cm apart, on each
+  question.
+- Each pupil that was read has one puzzle, in order and at their level, and it's the one that their
+  seed stands for. The first has the given seed, and the seeds rise from there.
+
+The proofs stop at the puzzle's numbers, and don't reach the pages or the marking list. They compare
+straight lines on unfoldings, and not walks of any shape. They say nothing of a run that panics or
+never ends.
 
 ## What's only tested
 
@@ -62,5 +93,13 @@ unfoldings, and not walks of any shape. They say nothing of a run that panics or
   have to show the tank from the same angle, with glass that can be seen through.
 - That no word is hidden by another, or by a line or an animal. This is tried on seeds drawn at
   random, with Helvetica's letter widths.
+- Reading the names file, and that a class skips no seed that it could have used, and is only refused
+  when it should be. The seeds are compared with those of a plain version. This search has no limit
+  on its tries either.
+- That a pupil's pages are those of `sheet` and `key` plus a name and a place, that their line in the
+  marking list has their key's answers, and that a full disk leaves the old pair of files. A run
+  that's killed just as it puts the two in place may leave one old and one new.
+- That each sheet or key of a class prints on one A4 page, with no blank ones, and that the widest
+  names touch nothing. test/class.py tries this in Chromium alone, with the fonts that it has.
 
 Nothing else checks how a page looks.
