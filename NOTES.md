@@ -1,7 +1,14 @@
 # Notes
 
 ## Open questions about the spec
-None.
+1. **What if a kept puzzle clashes with a neighbor's?** The ticket on keeping puzzles doesn't say, and
+   doesn't name rule 8, so that rule stands. A pupil who's dealt a puzzle also avoids those kept in
+   the next six places. If two pupils within six places keep puzzles that clash, the class is refused,
+   and the teacher has to move one or drop a number. Would you rather have only a warning?
+2. **Should a long search give up?** No ticket gives a limit, so there's none. But twelve neighbors
+   with hand-picked numbers can leave a pupil so few puzzles that the search takes hours. If they
+   leave a beginner none, the class is refused at once. If they leave an expert none, the program
+   can't tell, and searches until it's stopped.
 
 ## What must always hold
 1. No walk over the glass is shorter than the key's answer, and lengths are compared exactly.
@@ -16,6 +23,8 @@ None.
    1 cm apart.
 9. A pupil's sheet, key and line in the marking list are all of one puzzle, the one that `sheet` and
    `key` make for that level and seed.
+10. A pupil with a number is never handed any other puzzle.
+11. A names file that was accepted before there were numbers still makes the same class.
 
 ## Other rules
 - The obvious route is the shortest of those that cross the fewest faces: two faces if the walls are
@@ -39,18 +48,25 @@ None.
 - `--out` replaces a file that's already there.
 
 ### A class
-- The first pupil gets the given seed. Each later one gets the lowest seed above the previous pupil's
-  whose puzzle, at their own level, clashes with none of the six before them, at any level.
+- A pupil with a number keeps the puzzle of their level with that seed, and uses up no seed. So the
+  same seed may be dealt to someone else, if their puzzles don't clash or they sit far enough apart.
+- Each of the others is dealt the lowest seed whose puzzle, at their own level, clashes with none of
+  the six before them and none that's kept in the six places after them, at any level. The search
+  starts at the given seed for the first of them, and then just above the last seed dealt.
 - Two puzzles clash if their exact answers to question 1 are less than 1 cm apart, or those to
   question 2 are. 29 and 30 don't clash.
 - The names file may have a leading byte order mark, a carriage return at the end of any line, spaces
-  around a name or a level, and lines of only spaces and tabs. Only U+0020 counts as a space, and
-  spaces inside a name are kept. Two pupils may share a name.
-- A line is bad if it has a second tab, a level that isn't spelled as `--level` takes it, or a name
-  that's empty, has over 40 code points or has a control character (U+0000 to U+001F and U+007F to
-  U+009F). The first bad line is reported, by its number among all of the file's lines.
-- A class is refused if it would need a seed above the largest. A refused class writes nothing, and
-  no failure prints a list.
+  around a name, a level or a number, and lines of only spaces and tabs, however many. Only U+0020
+  counts as a space, and spaces inside a name are kept. Two pupils may share a name.
+- A number is the digits 0 to 9, perhaps after a minus sign but never a plus, and fits in 64 bits.
+  Leading zeros aren't printed. An empty third column means no number.
+- A line is bad if it has a third tab, a third column that's neither empty nor a number, a level that
+  isn't spelled as `--level` takes it, or a name that's empty, has over 40 code points or has a
+  control character (U+0000 to U+001F and U+007F to U+009F). The first bad line is reported, by its
+  number among all of the file's lines.
+- A class is refused if it would need a seed above the largest, if two kept puzzles within six places
+  clash, or if a beginner's neighbors clash with every puzzle there is. Earlier pupils aren't dealt
+  again to make room. A refused class writes nothing, and no failure prints a list.
 - sheets.html has no answers anywhere. Each sheet or key is its puzzle's usual page, with the pupil's
   name and place above the heading, and prints on exactly one A4 page. A name that might not fit is
   written smaller.
