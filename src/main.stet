@@ -48,6 +48,10 @@ fn main() -> u8 {
       roster.Error(reason) => io.report(2, "gecko: {reason}")
       seating.OutOfSeeds { place } =>
         io.report(2, "gecko: the pupil in place {place} would need a seed above the largest")
+      seating.KeptClash { earlier, later } => io.report(
+        2,
+        "gecko: the pupils in places {earlier} and {later} keep puzzles with answers less than 1 cm apart",
+      )
     }
   }
 

@@ -35,6 +35,13 @@ pub spec fn Puzzle.is_sound(self) -> Bool {
     }
 }
 
+// The squares of the answers to questions 1 and 2.
+pub data Answers { obvious: Int, winner: Int }
+
+pub fn Puzzle.answers(self) -> Answers {
+  Answers { obvious: @obvious.squared_length(), winner: @winner.squared_length() }
+}
+
 // Returns the length of a line, if it's a whole number.
 pub fn whole_length(line: Unfolding) -> Int? {
   claim if result is some(length) { length >= 0 and length * length == line.squared_length() }

@@ -4,7 +4,8 @@ import ./puzzle { Level }
 pub const most_pupils = 60
 const longest_name = 40  // in code points
 
-pub data Pupil { name: Text, level: Level }
+// `number` is the seed of a puzzle that the pupil keeps from an earlier lesson.
+pub data Pupil { name: Text, level: Level, number: Int? = none }
 
 table Problem   | message: LogLine {
   second_tab    | "there's a second tab"

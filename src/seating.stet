@@ -1,5 +1,5 @@
 // Deals puzzles to a class, so that nobody can copy an answer from a neighbor.
-import ./puzzle { Puzzle, is_a_centimeter_less, saves_a_centimeter }
+import ./puzzle { Answers, Puzzle, is_a_centimeter_less, saves_a_centimeter }
 import ./roster { Pupil }
 
 const neighbor_count = 6
@@ -16,6 +16,9 @@ pub type Seat {
 // The pupil in this place would need a seed above the largest.
 pub data OutOfSeeds { place: Int }
 
+// The pupils in these two places are neighbors, and keep puzzles that clash.
+pub data KeptClash { earlier: Int, later: Int }
+
 // Returns true if the answers to question 1 are at least 1 cm apart, and so are those to
 // question 2.
 spec fn cannot_copy(a: Puzzle, b: Puzzle) -> Bool {
@@ -30,11 +33,10 @@ spec fn are_apart(a: Int, b: Int) -> Bool {
 // Returns true if two lengths, given as their squares, are less than 1 cm apart.
 fn are_close(a: Int, b: Int) -> Bool { not saves_a_centimeter(min(a, b), max(a, b)) }
 
-fn clash(a: Puzzle, b: Puzzle) -> Bool {
-  claim result or cannot_copy(a, b)
+fn clash(a: Answers, b: Answers) -> Bool {
+  claim result or (are_apart(a.obvious, b.obvious) and are_apart(a.winner, b.winner))
 
-  are_close(a.obvious.squared_length(), b.obvious.squared_length())
-    or are_close(a.winner.squared_length(), b.winner.squared_length())
+  are_close(a.obvious, b.obvious) or are_close(a.winner, b.winner)
 }
 
 pub fn deal(pupils: [Pupil], first_seed: Int) -> List<Seat> {
@@ -44,9 +46,14 @@ pub fn deal(pupils: [Pupil], first_seed: Int) -> List<Seat> {
     }
   }
 
-  claim if succeeds and pupils.size > 0 { result[0].seed == first_seed }
+  claim if succeeds and pupils.size > 0 and pupils.all(pupil => pupil.number is none) {
+    result[0].seed == first_seed
+  }
+
   claim if succeeds {
-    every i in 1..result.size { result[i - 1].seed < result[i].seed }
+    every i in 0..result.size, j in 0..i {
+      if pupils[j].number is none and pupils[i].number is none { result[j].seed < result[i].seed }
+    }
   }
 
   // This spells out its six, so that a slip in `neighbor_count` can't change it too.
@@ -56,19 +63,52 @@ pub fn deal(pupils: [Pupil], first_seed: Int) -> List<Seat> {
     }
   }
 
-  var seats = List<Seat>()
+  kept = kept_seats(pupils)
+  var seats = List<Seat>(), last_dealt: Int? = none
   for at, pupil in pupils {
+    if kept[at] is some(seat) {
+      seats.push(seat)
+      continue
+    }
+
+    // A kept puzzle can't give way, so those ahead have to be avoided too.
+    before = seats.last_items(neighbor_count).map(seat => seat.puzzle.answers())
+    ahead = kept[at + 1..].first_items(neighbor_count).filter_map(seat => seat?.puzzle.answers())
+
     place = at + 1
-    lowest = if at == 0 { first_seed } else { seed_after(seats[at - 1].seed, place) }
-    seat = find_seat(pupil, place, lowest, seats.last_items(neighbor_count))
+    lowest = if last_dealt is some(seed) { seed_after(seed, place) } else { first_seed }
+    seat = find_seat(pupil, place, lowest, before + ahead)
+    last_dealt = seat.seed
     seats.push(seat)
   }
 
   seats
 }
 
+// Seats the pupils who have a number, and leaves the other places empty.
+fn kept_seats(pupils: [Pupil]) -> List<Seat?> {
+  var seats = List<Seat?>()
+  for at, pupil in pupils {
+    seed = pupil.number else {
+      seats.push(none)
+      continue
+    }
+
+    (place, made) = (at + 1, puzzle.make(pupil.level, seed))
+    for other in seats.last_items(neighbor_count) {
+      if other is some(neighbor) and clash(neighbor.puzzle.answers(), made.answers()) {
+        fail KeptClash { earlier: neighbor.place, later: place }
+      }
+    }
+
+    seats.push(Seat { place, name: pupil.name, seed, puzzle: made })
+  }
+
+  seats
+}
+
 // Takes the first seed, from `lowest` up, whose puzzle clashes with no neighbor's.
-fn find_seat(pupil: Pupil, place: Int, lowest: Int, neighbors: [Seat]) -> Seat {
+fn find_seat(pupil: Pupil, place: Int, lowest: Int, neighbors: [Answers]) -> Seat {
   claim if succeeds {
     result.place == place and result.name == pupil.name and result.puzzle.level == pupil.level
   }
@@ -78,13 +118,13 @@ fn find_seat(pupil: Pupil, place: Int, lowest: Int, neighbors: [Seat]) -> Seat {
   }
 
   claim if succeeds {
-    every neighbor in neighbors { cannot_copy(neighbor.puzzle, result.puzzle) }
+    every neighbor in neighbors { not clash(neighbor, result.puzzle.answers()) }
   }
 
   var seed = lowest
   loop {
     made = puzzle.make(pupil.level, seed)
-    if not neighbors.any(neighbor => clash(neighbor.puzzle, made)) {
+    if not neighbors.any(neighbor => clash(neighbor, made.answers())) {
       return Seat { place, name: pupil.name, seed, puzzle: made }
     }
 

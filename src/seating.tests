@@ -68,3 +68,91 @@ test "a class may use the largest seed, but none above it" {
   // Ten seeds aren't enough for ten beginners, since some clash.
   expect seeds(List.filled(10, Level.beginner), last - 9) fails OutOfSeeds { .. }
 }
+
+fn beginners(numbers: [Int?]) -> List<Pupil> {
+  numbers.map(number => Pupil { name: "Sam", level: :beginner, number })
+}
+
+fn beginners_seeds(numbers: [Int?], first_seed: Int) -> List<Int> {
+  deal(beginners(numbers), first_seed).map(seat => seat.seed)
+}
+
+test "a pupil with a number keeps that puzzle, and uses up no seed" {
+  expect beginners_seeds([20, none, 9, none], 1) == [20, 1, 9, 2]
+
+  last = Int.max_value()
+  expect beginners_seeds([1, none, 2], last) == [1, last, 2]
+  expect beginners_seeds([none, 2, none], last) fails OutOfSeeds { place: 3 }
+}
+
+test "a seed is skipped if it clashes with a puzzle kept up to six places before or after" {
+  expect beginners_seeds([1, none], 1) == [1, 2]
+  expect beginners_seeds([none, 1], 1) == [2, 1]
+  expect beginners_seeds([none, 3, 4, 8, 9, 20, 1], 1) == [2, 3, 4, 8, 9, 20, 1]
+  expect beginners_seeds([1, 3, 4, 8, 9, 20, none], 1) == [1, 3, 4, 8, 9, 20, 2]
+  expect beginners_seeds([none, 2, 3, 4, 8, 9, 20, 1], 1) == [1, 2, 3, 4, 8, 9, 20, 1]
+  expect beginners_seeds([1, 2, 3, 4, 8, 9, 20, none], 1) == [1, 2, 3, 4, 8, 9, 20, 1]
+}
+
+test "two kept puzzles that clash are refused, unless they're over six places apart" {
+  expect beginners_seeds([7, 7], 1) fails KeptClash { earlier: 1, later: 2 }
+
+  between = List<Int?>.filled(5, none)
+  expect beginners_seeds([2] + between + [27], 1) fails KeptClash { earlier: 1, later: 7 }
+  expect beginners_seeds([2] + between + [none, 27], 1) == [2, 1, 3, 4, 8, 9, 20, 27]
+}
+
+fn look_alike(a: Puzzle, b: Puzzle) -> Bool {
+  look_close(a.obvious.squared_length(), b.obvious.squared_length())
+    or look_close(a.winner.squared_length(), b.winner.squared_length())
+}
+
+// The rule with numbers, written plainly: the kept puzzles go down first, and then each gap is
+// filled to suit all that's near it. Returns none if the class has to be refused.
+fn model_class(pupils: [Pupil], first_seed: Int) -> List<Int>? {
+  var found = pupils.map(pupil => pupil.number else 0), placed = Map<Int, Puzzle>()
+  for at, pupil in pupils {
+    number = pupil.number else continue
+    made = puzzle.make(pupil.level, number)
+    if not fits_in(placed, at, made) { return none }
+    placed[at] = made
+  }
+
+  var seed = first_seed
+  for at, pupil in pupils {
+    while not placed.has(at) {
+      made = puzzle.make(pupil.level, seed)
+      if fits_in(placed, at, made) {
+        placed[at] = made
+        found[at] = seed
+      }
+
+      seed += 1
+    }
+  }
+
+  found
+}
+
+fn fits_in(placed: Map<Int, Puzzle>, at: Int, made: Puzzle) -> Bool {
+  placed.all((other_at, other) => (other_at - at).abs() > 6 or not look_alike(other, made))
+}
+
+// The numbers are close to the first seed, so that the search often meets a kept puzzle.
+test "a class where some keep their puzzles gets the model's seeds, or its refusal" (
+  first: i32,
+  lines: [(Bool, u8); 10],
+) {
+  set_time_limit(120s)
+  pupils = lines.map(((is_new, draw)) => Pupil {
+    name: "Sam",
+    level: if is_new { :beginner } else { :intermediate },
+    number: if draw % 3 == 1 { Int(first) + draw % 20 } else { none },
+  })
+
+  if model_class(pupils, first) is some(expected) {
+    expect deal(pupils, first).map(seat => seat.seed) == expected
+  } else {
+    expect deal(pupils, first) fails KeptClash { .. }
+  }
+}
