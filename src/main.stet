@@ -24,7 +24,9 @@ type Command =
   | class(Class)  // a puzzle for each pupil, starting at the seed, and their marking list
 
 data Class {
-  names: cli.File,  // a line for each pupil: a name, and perhaps a tab and their own level
+  // a line for each pupil: a name, perhaps a tab and their own level (or none), and perhaps another
+  // tab and the number of a puzzle to keep
+  names: cli.File,
 }
 
 Options is cli.Cli {

@@ -126,7 +126,76 @@ test "a class may be pasted from a spreadsheet, with pupils at their own levels"
   })
 }
 
+test "a pupil keeps a puzzle, and the next one is dealt the seed that's next anyway"
+    with scenarios {
+  names = "Ada\nBen\nCleo\tintermediate\t3\nDev\n"
+  with_tool(() => {
+    expect run_class(names, "--seed 100") == listing([
+      "1\tAda\tbeginner\t100\t√442 ≈ 21.02 cm\t√400 = 20 cm\tback → lid → left",
+      "2\tBen\tbeginner\t101\t√1682 ≈ 41.01 cm\t√1156 = 34 cm\tback → lid → right",
+      "3\tCleo\tintermediate\t3\t√2180 ≈ 46.69 cm\t√1882 ≈ 43.38 cm\tfront → floor → right → back",
+      "4\tDev\tbeginner\t102\t√257 ≈ 16.03 cm\t√225 = 15 cm\tleft → lid → back",
+    ])
+  })
+}
+
+test "a pupil in the first place may keep a puzzle, and the search starts at the second"
+    with scenarios {
+  names = "Ada\tbeginner\t20\nBen\nCleo\nDev\nEli\nFay\n"
+  with_tool(() => {
+    expect run_class(names, "--out set") == listing([
+      "1\tAda\tbeginner\t20\t√361 = 19 cm\t√289 = 17 cm\tleft → lid → front",
+      "2\tBen\tbeginner\t1\t√745 ≈ 27.29 cm\t√625 = 25 cm\tright → lid → back",
+      "3\tCleo\tbeginner\t2\t√530 ≈ 23.02 cm\t√400 = 20 cm\tleft → lid → back",
+      "4\tDev\tbeginner\t3\t√1557 ≈ 39.46 cm\t√1225 = 35 cm\tright → lid → front",
+      "5\tEli\tbeginner\t4\t√964 ≈ 31.05 cm\t√900 = 30 cm\tback → floor → right",
+      "6\tFay\tbeginner\t8\t√1033 ≈ 32.14 cm\t√841 = 29 cm\tback → lid → left",
+    ])
+  })
+}
+
+test "a number may follow an empty level, have spaces and zeros, or be left out" with scenarios {
+  names = "Sam\t\t 057 \r\nLee\t\t\r\nKim\texpert\t-3\r\nJo\tbeginner\t \r\n"
+  with_tool(() => {
+    expect run_class(names, "--level intermediate --seed 55") == listing([
+      "1\tSam\tintermediate\t57\t√3856 ≈ 62.10 cm\t√3362 ≈ 57.98 cm\tfront → floor → left → back",
+      "2\tLee\tintermediate\t55\t√2960 ≈ 54.41 cm\t√2690 ≈ 51.87 cm\tright → back → lid → left",
+      "3\tKim\texpert\t-3\t√6290 ≈ 79.31 cm\t√5860 ≈ 76.55 cm\tfront → right → lid → left → back",
+      "4\tJo\tbeginner\t56\t√842 ≈ 29.02 cm\t√676 = 26 cm\tfront → floor → left",
+    ])
+  })
+}
+
+test "the smallest and largest seeds may be kept, and use up none" with scenarios {
+  names = "Ada\tintermediate\t9223372036854775807\nBen\nCleo\texpert\t-9223372036854775808\n"
+  with_tool(() => {
+    expect run_class(names, "--seed 9223372036854775807") == listing([
+      "1\tAda\tintermediate\t9223372036854775807\t√4589 ≈ 67.74 cm\t√4201 ≈ 64.82 cm\tback → floor → left → front",
+      "2\tBen\tbeginner\t9223372036854775807\t√909 ≈ 30.15 cm\t√841 = 29 cm\tright → floor → back",
+      "3\tCleo\texpert\t-9223372036854775808\t√5501 ≈ 74.17 cm\t√5165 ≈ 71.87 cm\tright → back → floor → front → left",
+    ])
+  })
+}
+
+test "lines pasted from an old marking list keep their answers in a new class" with scenarios {
+  with_tool(() => {
+    last_week =
+      run_class(pasted_names, "-l intermediate -s 2").stdout.lines().map(line => Text(line))
+    pasted = last_week[1..].map(line => line.split('\t').list()[1..4].join("\t"))
+    this_week = run_class("{pasted.join("\n")}\nNew", "-s 900").stdout
+    expect this_week.lines().size == 6 and this_week.starts_with(last_week.join("\n"))
+  })
+}
+
+test "the help describes the column for a puzzle to keep" with scenarios {
+  with_tool(() => {
+    expect run_command("class --help").stdout.contains("the number of a puzzle to keep")
+  })
+}
+
 test "a class that can't be made exits with 2, says why and writes nothing" with scenarios {
+  bad_number =
+    "the puzzle number has to be a whole number from -9223372036854775808 to 9223372036854775807"
   (names, options, reason): (Text, Text, Text) = each(
     (
       "Ada\n\nBen\thard\nCleo\n",
@@ -144,6 +213,14 @@ test "a class that can't be made exits with 2, says why and writes nothing" with
       "Ada\nBen\n",
       "--seed 9223372036854775807",
       "the pupil in place 2 would need a seed above the largest",
+    ),
+    ("Ada\tbeginner\t7\n\nBen\tbeginner\t2.0\n", "", "line 3: {bad_number}"),
+    ("Ada\nBen\t\t9223372036854775808\n", "", "line 2: {bad_number}"),
+    ("Ada\tbeginner\t7\t\nBen\n", "", "line 1: there's a third tab"),
+    (
+      "Ada\t\t2\n\nBen\nCleo\t\t27\n",
+      "",
+      "the pupils in places 1 and 3 keep puzzles with answers less than 1 cm apart",
     ),
   )
   with_tool(() => {
@@ -199,9 +276,12 @@ fn without_tag(picture: Str, place: Str, name: Str) -> Text {
 test "each pupil's sheet, key and line are those of the puzzle that the list names" with scenarios {
   set_time_limit(120s)
 
-  // The second class has to skip some seeds.
-  (names, options): (Text, Text) =
-    each((pasted_names, "-l intermediate -s 2"), ("A\nA\n</svg>&lt;\nD\nE\nF\nG", ""))
+  // The second class has to skip some seeds, and the third keeps some puzzles.
+  (names, options): (Text, Text) = each(
+    (pasted_names, "-l intermediate -s 2"),
+    ("A\nA\n</svg>&lt;\nD\nE\nF\nG", ""),
+    ("A\nB\t\t001\nC\tintermediate\t-3\nD", ""),
+  )
   with_tool(() => {
     ran = run_class(names, "{options} --out year/set")
     expect ran == run_class(names, options)

@@ -8,11 +8,12 @@ const longest_name = 40  // in code points
 pub data Pupil { name: Text, level: Level, number: Int? = none }
 
 table Problem   | message: LogLine {
-  second_tab    | "there's a second tab"
+  third_tab     | "there's a third tab"
   no_name       | "the name is missing"
   long_name     | "the name has more than 40 characters"
   control       | "the name has a control character"
   unknown_level | "the level has to be one of beginner, intermediate, expert"
+  bad_number    | "the puzzle number has to be a whole number from -9223372036854775808 to 9223372036854775807"
 }
 
 pub type Error = bad_line(Int, Problem) | no_pupils | too_many_pupils
@@ -46,15 +47,25 @@ pub fn parse(text: Str, usual_level: Level) -> List<Pupil> {
 
 fn parse_line(line: Str, usual_level: Level) -> Pupil {
   cells = line.split('\t').map(cell => cell.trim_chars(" "))
-  if cells.size > 2 { fail Problem.second_tab }
+  if cells.size > 3 { fail Problem.third_tab }
 
   name = cells[0]
   if name.is_empty() { fail Problem.no_name }
   if name.char_count() > longest_name { fail Problem.long_name }
   if name.char_list().any(letter => is_control(letter)) { fail Problem.control }
 
-  if cells.size == 1 or cells[1].is_empty() { return Pupil { name, level: usual_level } }
-  Pupil { name, level: Level.from_name(cells[1]) else fail Problem.unknown_level }
+  var pupil = Pupil { name, level: usual_level }
+  if cells.get(1) is some(cell) and not cell.is_empty() {
+    pupil.level = Level.from_name(cell) else fail Problem.unknown_level
+  }
+
+  if cells.get(2) is some(cell) and not cell.is_empty() { pupil.number = parse_number(cell) }
+  pupil
+}
+
+fn parse_number(cell: Str) -> Int {
+  if cell.starts_with("+") { fail Problem.bad_number }  // `to_int` would accept it.
+  cell.to_int() else fail Problem.bad_number
 }
 
 fn is_control(letter: Char) -> Bool { letter is '\u{0}'..='\u{1f}' | '\u{7f}'..='\u{9f}' }

@@ -12,6 +12,58 @@ test "a pupil has their own level, or else the usual one" {
   ]
 }
 
+test "a third column has the number of a puzzle to keep, unless it's empty" {
+  expect parse("Ada\texpert\t7\nBen\t\t -057 \r\nCleo\texpert\t\nDev\t\t \n", :intermediate) == [
+    Pupil { name: "Ada", level: :expert, number: 7 },
+    Pupil { name: "Ben", level: :intermediate, number: -57 },
+    Pupil { name: "Cleo", level: :expert },
+    Pupil { name: "Dev", level: :intermediate },
+  ]
+}
+
+fn number_in(cell: Str) -> Int? { parse("Ada\t\t{cell}\n", :beginner)[0].number }
+
+test "any number that a marking list prints is read back" (number: Int) {
+  expect number_in("{number}") == number
+}
+
+test "a number may be any seed, after any count of zeros" {
+  zeros = "0".repeat(each(0, 1, 50))
+  expect number_in("{zeros}0") == 0 and number_in("-{zeros}0") == 0
+  expect number_in("{zeros}9223372036854775807") == Int.max_value()
+  expect number_in("-{zeros}9223372036854775808") == Int.min_value()
+}
+
+test "anything else in the third column is bad" {
+  cell = each(
+    "+7",
+    "-",
+    "--7",
+    "-+7",
+    "- 7",
+    "7-",
+    "−7",
+    "2.0",
+    "1e3",
+    "0x10",
+    "1_000",
+    "1,000",
+    "1 000",
+    "٧",
+    "seven",
+    "7\u{a0}",
+    "7\r\r",
+    "9223372036854775808",
+    "-9223372036854775809",
+    "18446744073709551617",
+  )
+  expect number_in(cell) fails Error.bad_line(1, :bad_number)
+}
+
+test "a line of only tabs is blank, however many it has" {
+  expect names("Ada\n\t\t\t\n \t\t\t\t \r\nBen") == ["Ada", "Ben"]
+}
+
 test "what a spreadsheet adds is ignored, and the rest of a name is kept" {
   expect names("\u{feff}Ada\r\n\r\n \t\t \r\n  Ben  Lee \r\nAda\r") == ["Ada", "Ben  Lee", "Ada"]
   expect names("\u{feff}\nAda\n\u{feff}Ben\u{a0}") == ["Ada", "\u{feff}Ben\u{a0}"]
@@ -25,8 +77,11 @@ test "a name has at most 40 code points, however many bytes they take" {
 
 test "the first bad line is reported, and blank lines count toward its number" {
   (line, problem) = each(
-    ("Ben\texpert\t", Problem.second_tab),
-    ("Ben\t\t", Problem.second_tab),
+    ("Ben\texpert\t7\t", Problem.third_tab),
+    ("Ben\t\t\t", Problem.third_tab),
+    ("\t\t7", Problem.no_name),
+    ("Ben\t7", Problem.unknown_level),
+    ("Ben\thard\t7", Problem.unknown_level),
     (" \texpert", Problem.no_name),
     ("Ben\thard", Problem.unknown_level),
     ("Ben\tExpert", Problem.unknown_level),
