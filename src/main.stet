@@ -54,6 +54,10 @@ fn main() -> u8 {
         2,
         "gecko: the pupils in places {earlier} and {later} keep puzzles with answers less than 1 cm apart",
       )
+      seating.NoPuzzleLeft { place } => io.report(
+        2,
+        "gecko: every puzzle for the pupil in place {place} is too close to a neighbor's",
+      )
     }
   }
 

@@ -230,6 +230,43 @@ test "a class that can't be made exits with 2, says why and writes nothing" with
   })
 }
 
+// Between them, the twelve puzzles around Gus clash with all of a beginner's.
+const hemmed_in = """
+  Ada\t\t218
+  Ben\t\t20
+  Cleo\t\t155
+  Dev\tintermediate\t129
+  Eli\t\t148
+  Fay\tintermediate\t61
+  Gus
+  Hana\t\t183
+  Ivo\t\t140
+  Jo\tintermediate\t94
+  Kim\t\t19
+  Lee\t\t45
+  Max\tintermediate\t221
+  """
+
+test "a class is refused if the kept puzzles leave a beginner none" with scenarios {
+  with_tool(() => {
+    expect run_class(hemmed_in, "--out set") == CommandResult {
+      exit_code: 2,
+      stderr: "gecko: every puzzle for the pupil in place 7 is too close to a neighbor's\n",
+    }
+
+    expect read_file("set/sheets.html") is none and read_file("set/keys.html") is none
+  })
+}
+
+test "a pupil is dealt a puzzle if even one pair of answers is left" with scenarios {
+  set_time_limit(120s)
+  with_tool(() => {
+    without_ada = run_class(hemmed_in.trim_prefix("Ada\t\t218"))
+    expect without_ada.stdout.contains("\tGus\tbeginner\t92\t√900 = 30 cm\t√676 = 26 cm\t")
+    expect run_class(hemmed_in.replace("Gus", "Gus\tintermediate")).exit_code == 0
+  })
+}
+
 test "a class needs --names, and a sheet or a key refuses it" with scenarios {
   arguments = each("class", "class names.txt", "sheet --names names.txt", "key --names names.txt")
   with_tool(() => {

@@ -171,7 +171,7 @@ fn draw_scene(edit rng: random.Rng, level: Level, style: Style) -> Scene {
 }
 
 // An animal keeps this far from the edges, so that a picture shows which wall it's on.
-const margin = 2
+pub const margin = 2
 
 fn draw_spot(edit rng: random.Rng, level: Level, tank: Tank, wall: Face) -> Spot {
   width = if wall.axis == :x { tank.depth } else { tank.length }

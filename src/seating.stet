@@ -1,4 +1,5 @@
 // Deals puzzles to a class, so that nobody can copy an answer from a neighbor.
+import ./beginner_answers
 import ./puzzle { Answers, Puzzle, is_a_centimeter_less, saves_a_centimeter }
 import ./roster { Pupil }
 
@@ -18,6 +19,9 @@ pub data OutOfSeeds { place: Int }
 
 // The pupils in these two places are neighbors, and keep puzzles that clash.
 pub data KeptClash { earlier: Int, later: Int }
+
+// Every puzzle at the level of the pupil in this place clashes with a neighbor's.
+pub data NoPuzzleLeft { place: Int }
 
 // Returns true if the answers to question 1 are at least 1 cm apart, and so are those to
 // question 2.
@@ -121,15 +125,24 @@ fn find_seat(pupil: Pupil, place: Int, lowest: Int, neighbors: [Answers]) -> Sea
     every neighbor in neighbors { not clash(neighbor, result.puzzle.answers()) }
   }
 
+  if pupil.level == :beginner
+      and not beginner_answers.all.any(answers => fits(answers, neighbors)) {
+    fail NoPuzzleLeft { place }
+  }
+
   var seed = lowest
   loop {
     made = puzzle.make(pupil.level, seed)
-    if not neighbors.any(neighbor => clash(neighbor, made.answers())) {
+    if fits(made.answers(), neighbors) {
       return Seat { place, name: pupil.name, seed, puzzle: made }
     }
 
     seed = seed_after(seed, place)
   }
+}
+
+fn fits(answers: Answers, neighbors: [Answers]) -> Bool {
+  not neighbors.any(neighbor => clash(neighbor, answers))
 }
 
 fn seed_after(seed: Int, place: Int) -> Int { seed.checked_add(1) else fail OutOfSeeds { place } }
