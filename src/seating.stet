@@ -31,6 +31,7 @@ spec fn cannot_copy(a: Puzzle, b: Puzzle) -> Bool {
 }
 
 spec fn are_apart(a: Int, b: Int) -> Bool {
+  opaque
   is_a_centimeter_less(a, b) or is_a_centimeter_less(b, a)
 }
 
@@ -50,8 +51,23 @@ pub fn deal(pupils: [Pupil], first_seed: Int) -> List<Seat> {
     }
   }
 
+  // A pupil with a number is never handed any other puzzle.
+  claim if succeeds {
+    every i, pupil in pupils {
+      if pupil.number is some(number) {
+        result[i].seed == number and result[i].puzzle == puzzle.make(pupil.level, number)
+      }
+    }
+  }
+
   claim if succeeds and pupils.size > 0 and pupils.all(pupil => pupil.number is none) {
     result[0].seed == first_seed
+  }
+
+  claim if succeeds {
+    every i, pupil in pupils {
+      if pupil.number is none { result[i].seed >= first_seed }
+    }
   }
 
   claim if succeeds {
@@ -70,6 +86,33 @@ pub fn deal(pupils: [Pupil], first_seed: Int) -> List<Seat> {
   kept = kept_seats(pupils)
   var seats = List<Seat>(), last_dealt: Int? = none
   for at, pupil in pupils {
+    invariant seats.size == at
+    invariant last_dealt is none or at > 0
+    invariant if at > 0 and pupils.all(other => other.number is none) {
+      seats[0].seed == first_seed
+    }
+
+    invariant if last_dealt is some(seed) { seed >= first_seed }
+    invariant every j in 0..at {
+      if pupils[j].number is none {
+        last_dealt is some(seed) and first_seed <= seats[j].seed <= seed
+      }
+    }
+
+    invariant every j in 0..at {
+      if kept[j] is some(seat) { seats[j] == seat }
+    }
+
+    invariant every j in 0..at, i in at..kept.size {
+      if i - j <= neighbor_count and kept[i] is some(seat) {
+        cannot_copy(seats[j].puzzle, seat.puzzle)
+      }
+    }
+
+    invariant every i in 0..at, j in 0..i {
+      if i - j <= neighbor_count { cannot_copy(seats[j].puzzle, seats[i].puzzle) }
+    }
+
     if kept[at] is some(seat) {
       seats.push(seat)
       continue
@@ -91,8 +134,32 @@ pub fn deal(pupils: [Pupil], first_seed: Int) -> List<Seat> {
 
 // Seats the pupils who have a number, and leaves the other places empty.
 fn kept_seats(pupils: [Pupil]) -> List<Seat?> {
+  claim if succeeds {
+    result.size == pupils.size and every i, pupil in pupils {
+      result[i]?.seed == pupil.number
+        and if result[i] is some(seat) {
+          seat.place == i + 1 and seat.name == pupil.name and seat.puzzle.level == pupil.level
+        }
+    }
+  }
+
+  claim if succeeds {
+    every i in 0..result.size, j in 0..i {
+      if i - j <= neighbor_count and result[j] is some(a) and result[i] is some(b) {
+        cannot_copy(a.puzzle, b.puzzle)
+      }
+    }
+  }
+
   var seats = List<Seat?>()
   for at, pupil in pupils {
+    invariant seats.size == at
+    invariant every i in 0..at, j in 0..i {
+      if i - j <= neighbor_count and seats[j] is some(a) and seats[i] is some(b) {
+        cannot_copy(a.puzzle, b.puzzle)
+      }
+    }
+
     seed = pupil.number else {
       seats.push(none)
       continue
@@ -122,7 +189,10 @@ fn find_seat(pupil: Pupil, place: Int, lowest: Int, neighbors: [Answers]) -> Sea
   }
 
   claim if succeeds {
-    every neighbor in neighbors { not clash(neighbor, result.puzzle.answers()) }
+    every neighbor in neighbors {
+      are_apart(neighbor.obvious, result.puzzle.obvious.squared_length())
+        and are_apart(neighbor.winner, result.puzzle.winner.squared_length())
+    }
   }
 
   if pupil.level == :beginner
