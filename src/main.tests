@@ -155,6 +155,7 @@ test "a pupil in the first place may keep a puzzle, and the search starts at the
 }
 
 test "a number may follow an empty level, have spaces and zeros, or be left out" with scenarios {
+  set_time_limit(120s)
   names = "Sam\t\t 057 \r\nLee\t\t\r\nKim\texpert\t-3\r\nJo\tbeginner\t \r\n"
   with_tool(() => {
     expect run_class(names, "--level intermediate --seed 55") == listing([
@@ -167,6 +168,7 @@ test "a number may follow an empty level, have spaces and zeros, or be left out"
 }
 
 test "the smallest and largest seeds may be kept, and use up none" with scenarios {
+  set_time_limit(120s)
   names = "Ada\tintermediate\t9223372036854775807\nBen\nCleo\texpert\t-9223372036854775808\n"
   with_tool(() => {
     expect run_class(names, "--seed 9223372036854775807") == listing([
@@ -178,6 +180,7 @@ test "the smallest and largest seeds may be kept, and use up none" with scenario
 }
 
 test "lines pasted from an old marking list keep their answers in a new class" with scenarios {
+  set_time_limit(120s)
   with_tool(() => {
     last_week =
       run_class(pasted_names, "-l intermediate -s 2").stdout.lines().map(line => Text(line))

@@ -103,6 +103,7 @@ pub fn deal(pupils: [Pupil], first_seed: Int) -> List<Seat> {
       if kept[j] is some(seat) { seats[j] == seat }
     }
 
+    // Whoever is seated is already clear of the kept puzzles to come.
     invariant every j in 0..at, i in at..kept.size {
       if i - j <= neighbor_count and kept[i] is some(seat) {
         cannot_copy(seats[j].puzzle, seat.puzzle)
