@@ -6,9 +6,9 @@
    the next six places. If two pupils within six places keep puzzles that clash, the class is refused,
    and the teacher has to move one or drop a number. Would you rather have only a warning?
 2. **Should a long search give up?** No ticket gives a limit, so there's none. But twelve neighbors
-   with hand-picked numbers can leave a pupil so few puzzles that the search takes hours. If they
-   leave a beginner none, the class is refused at once. If they leave an expert none, the program
-   can't tell, and searches until it's stopped.
+   with hand-picked numbers can leave a pupil so few puzzles that the search takes minutes or more. If
+   they leave a beginner none, the class is refused at once. If they leave none at another level,
+   the program can't tell, and searches until it's stopped.
 
 ## What must always hold
 1. No walk over the glass is shorter than the key's answer, and lengths are compared exactly.

@@ -41,10 +41,29 @@ before. To make one pupil's puzzle again, give `sheet` or `key` the level and nu
 
 `--out` names a folder for two files, which you print from a browser on A4. **sheets.html** has each
 pupil's sheet, with their name and place. **keys.html** has the marking list and then each key. A
-class takes under a second, unless it has experts: 60 of those take about 20 seconds.
+class usually takes under a second, unless it has experts: 60 of those take 20 to 40 seconds.
 
-The exit code is 2 for a wrong command line, a bad line in the file, too few or too many pupils, or
-a class that runs out of seeds. It's 1 if the names can't be read or the pages can't be written.
+The exit code is 2 for a wrong command line, a bad line in the file, too few or too many pupils, a
+class that runs out of seeds, or kept puzzles that can't be fitted in. It's 1 if the names can't be
+read or the pages can't be written.
+
+### Keeping a puzzle from an earlier lesson
+
+After the level, add a tab and the puzzle's number. You can paste a pupil's Name, Level and Puzzle
+from an old marking list. If the level is empty, `--level` applies. Here Cleo keeps her puzzle:
+
+    $ printf 'Ada\nBen\nCleo\tintermediate\t3\nDev\n' > names.txt
+    $ tmp/gecko class --names names.txt --seed 100
+    Place  Name  Level         Puzzle  Question 1        Question 2        Route
+    1      Ada   beginner      100     √442 ≈ 21.02 cm   √400 = 20 cm      back → lid → left
+    2      Ben   beginner      101     √1682 ≈ 41.01 cm  √1156 = 34 cm     back → lid → right
+    3      Cleo  intermediate  3       √2180 ≈ 46.69 cm  √1882 ≈ 43.38 cm  front → floor → right → back
+    4      Dev   beginner      102     √257 ≈ 16.03 cm   √225 = 15 cm      left → lid → back
+
+A kept puzzle uses up no seed. Neighbors still can't copy, so the others skip any seed with an answer
+less than 1 cm from that of a puzzle kept within six places, before or after them. The class is
+refused if two kept puzzles within six places are that close, or if they leave a beginner no puzzle
+at all. The message names the places, so that you can move a pupil or drop a number.
 
 ## What's proved
 
@@ -70,7 +89,10 @@ In every class that's made:
 - Pupils within six places of each other have exact answers that are at least 1 cm apart, on each
   question.
 - Each pupil that was read has one puzzle, in order and at their level, and it's the one that their
-  seed stands for. The first has the given seed, and the seeds rise from there.
+  seed stands for.
+- A pupil who was read with a number has the puzzle of their level with that seed.
+- The other pupils' seeds rise, and none is below the given seed. If nobody has a number, the first
+  pupil has the given seed.
 
 The proofs stop at the puzzle's numbers, and don't reach the pages or the marking list. They compare
 straight lines on unfoldings, and not walks of any shape. They say nothing of a run that panics or
@@ -94,8 +116,12 @@ never ends.
 - That no word is hidden by another, or by a line or an animal. This is tried on seeds drawn at
   random, with Helvetica's letter widths.
 - Reading the names file, and that a class skips no seed that it could have used, and is only refused
-  when it should be. The seeds are compared with those of a plain version. This search has no limit
-  on its tries either.
+  when it should be. The seeds are compared with those of a plain version, with kept puzzles and
+  without. This search has no limit on its tries either, and twelve hand-picked neighbors can make
+  it very long, or above the beginner's level, endless.
+- That a beginner has just 238 possible pairs of answers, which is how the program knows when none is
+  left. The list is compared with every puzzle around one corner of the largest tank, and with seeds
+  drawn at random.
 - That a pupil's pages are those of `sheet` and `key` plus a name and a place, that their line in the
   marking list has their key's answers, and that a full disk leaves the old pair of files. A run
   that's killed just as it puts the two in place may leave one old and one new.

@@ -24,8 +24,8 @@ type Command =
   | class(Class)  // a puzzle for each pupil, starting at the seed, and their marking list
 
 data Class {
-  // a line for each pupil: a name, perhaps a tab and their own level (or none), and perhaps another
-  // tab and the number of a puzzle to keep
+  // a line for each pupil: a name, perhaps a tab and their own level, and perhaps another tab and
+  // the number of a puzzle to keep. The level may be empty
   names: cli.File,
 }
 
