@@ -77,26 +77,27 @@ These hold for every tank, of any size.
   other line that stays on its faces. The obvious route is the shortest of those over the fewest
   faces.
 
-And for every seed, the tank's sides are in its level's range, and both animals are 2 cm or more
-from every edge of their walls.
+To make a puzzle, the program draws tanks at random and checks each, until one passes. In every
+puzzle that passes:
 
-The search checks each tank as it runs. It's proved to keep none unless the winner crosses its
-level's number of faces, crosses more than the obvious route and is at least 1 cm shorter, and for a
-beginner, is a whole number long.
+- The tank's sides are in its level's range, and both animals' noses are 2 cm or more from every edge
+  of their walls.
+- The winner crosses its level's number of faces. It crosses more faces than the obvious route, and
+  is at least 1 cm shorter.
+- A beginner's shortest walk is a whole number of centimeters.
 
 In every class that's made:
 
 - Pupils within six places of each other have exact answers that are at least 1 cm apart, on each
   question.
-- Each pupil that was read has one puzzle, in order and at their level, and it's the one that their
-  seed stands for.
-- A pupil who was read with a number has the puzzle of their level with that seed.
-- The other pupils' seeds rise, and none is below the given seed. If nobody has a number, the first
-  pupil has the given seed.
+- The pupils stay in order, and each has one puzzle: the one that their level and seed stand for.
+- A pupil with a puzzle number has that number as their seed, and so keeps that puzzle.
+- The other pupils' seeds rise from place to place, and none is below `--seed`. If nobody has a
+  number, the first pupil has `--seed` itself.
 
-The proofs stop at the puzzle's numbers, and don't reach the pages or the marking list. They compare
-straight lines on unfoldings, and not walks of any shape. They say nothing of a run that panics or
-never ends.
+The proofs start after the command line and the names file have been read. They stop at each puzzle's
+measurements and answers, and don't reach the pages or the marking list. They compare only straight
+lines on unfoldings. They say nothing of a class that's refused, or a run that crashes or never ends.
 
 ## What's only tested
 
@@ -115,16 +116,18 @@ never ends.
   have to show the tank from the same angle, with glass that can be seen through.
 - That no word is hidden by another, or by a line or an animal. This is tried on seeds drawn at
   random, with Helvetica's letter widths.
-- Reading the names file, and that a class skips no seed that it could have used, and is only refused
-  when it should be. The seeds are compared with those of a plain version, with kept puzzles and
-  without. This search has no limit on its tries either, and twelve hand-picked neighbors can make
-  it very long, or above the beginner's level, endless.
+- Reading the command line and the names file.
+- That a kept puzzle uses up no seed, that a class skips no seed that it could have used, and that
+  it's only refused when it should be. The tests compare the seeds with those of a simpler version.
+  There's no limit on the seeds that are tried, so hand-picked puzzle numbers can make a run take
+  minutes. If they leave an intermediate or an expert no puzzle, it runs until it's stopped.
 - That a beginner has just 238 possible pairs of answers, which is how the program knows when none is
   left. The list is compared with every puzzle around one corner of the largest tank, and with seeds
   drawn at random.
 - That a pupil's pages are those of `sheet` and `key` plus a name and a place, that their line in the
-  marking list has their key's answers, and that a full disk leaves the old pair of files. A run
-  that's killed just as it puts the two in place may leave one old and one new.
+  marking list has their key's answers, and that a full disk leaves the old pair of files. But the
+  sheets and keys may not match if a run fails or is killed just as it puts the two in place, or if
+  two runs save to one folder at once.
 - That each sheet or key of a class prints on one A4 page, with no blank ones, and that the widest
   names touch nothing. test/class.py tries this in Chromium alone, with the fonts that it has.
 
