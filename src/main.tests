@@ -1,4 +1,5 @@
 // These tests run the real main on a simulated machine.
+import file_details
 import server/scenarios { CommandResult, read_file, run_command, write_file }
 import ./model
 import ./reader { between, numbers }
@@ -383,5 +384,95 @@ test "a disk with room for the sheets but not the keys keeps the old pair" with 
     ran = run_class("Ben\n", "--seed 2 --out set")
     expect ran.exit_code == 1 and ran.stdout == "" and ran.stderr.contains("keys.html")
     expect saved("set/sheets.html") == sheets and saved("set/keys.html") == keys
+  })
+}
+
+const page_files: List<Text> = ["sheets.html", "keys.html"]
+
+fn pages_in(folder: Str) -> List<Text?> { page_files.map(name => read_file("{folder}/{name}")) }
+
+fn names_in(folder: Path) -> List<Text> {
+  scenarios.main_host().run_function(() => io.list_names(folder) catch e { panic("{e}") })
+}
+
+fn save_command(seed: Int, folder: Str) -> Text { "class --names names.txt -s {seed} -o {folder}" }
+
+// Returns the pages that this seed gives Ada, from a run that nothing disturbs.
+fn pages_of(seed: Int) -> List<Text?> {
+  write_file("names.txt", "Ada\n")
+  expect run_command(save_command(seed, "seed{seed}")).exit_code == 0
+  pages_in("seed{seed}")
+}
+
+// Returns true if each file in set/ is missing, or else is the whole of that run's.
+fn is_all_from(run: [Text?]) -> Bool {
+  found = pages_in("set")
+  [0, 1].all(i => found[i] is none or found[i] == run[i])
+}
+
+const changed_notice = "the pages in the folder have changed, so run the command again"
+
+test "however a run stops, the folder has one run's pages, and a failure says if they changed"
+    with scenarios {
+  set_time_limit(120s)
+
+  // An earlier run that was stopped may have left either file missing.
+  missing: List<Text> = each([], ["sheets.html"], ["keys.html"], page_files)
+  with_tool(() => {
+    (earlier, later) = (pages_of(100), pages_of(200))
+    expect run_command(save_command(100, "set")).exit_code == 0
+    scenarios.main_host().run_function(() => {
+      for name in missing {
+        io.remove("set/{name}") catch e { panic("{e}") }
+      }
+    })
+
+    before = pages_in("set")
+    ran = simulate(() => run_command(save_command(200, "set")))
+    after = pages_in("set")
+    expect is_all_from(earlier) or is_all_from(later)
+    if missing.is_empty() { expect after != [none, none] }
+    if ran.exit_code == 0 { expect after == later }
+    if ran.exit_code == 1 {
+      expect ran.stdout == "" and ran.stderr.contains(changed_notice) == (after != before)
+    }
+
+    expect run_command(save_command(200, "set")).exit_code == 0
+    expect pages_in("set") == later and names_in("set") == page_files.sorted()
+  })
+}
+
+test "a list that can't be printed says that the pages have changed, if they have" with scenarios {
+  options = each("", "--out set")
+  with_tool(() => {
+    write_file("names.txt", "Ada\n")
+    run = scenarios.start_command("class --names names.txt {options}", has_piped_output: true)
+    run.close_output()
+    expect run.wait_for_exit(1m) == 1
+    expect run.stderr().contains(changed_notice) == (pages_in("set") != [none, none])
+  })
+}
+
+test "a read-only file or a link in either place leaves the folder as it was" with scenarios {
+  (name, is_link) = (each(page_files), each(false, true))
+  with_tool(() => {
+    expect run_class("Ada\n", "--out set").exit_code == 0
+    scenarios.main_host().run_function(() => {
+      {
+        if is_link {
+          io.rename("set/{name}", "set/moved")
+          file_details.make_symlink("moved", "set/{name}")
+        } else {
+          file_details.chmod("set/{name}", 0o444)
+        }
+      } catch e {
+        panic("{e}")
+      }
+    })
+
+    before = (pages_in("set"), names_in("set"))
+    ran = run_class("Ben\n", "--out set")
+    expect ran.exit_code == 1 and ran.stderr.contains(name) and not ran.stderr.contains("changed")
+    expect (pages_in("set"), names_in("set")) == before
   })
 }
