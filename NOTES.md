@@ -25,6 +25,7 @@
    `key` make for that level and seed.
 10. A pupil with a number is never handed any other puzzle.
 11. A names file that was accepted before there were numbers still makes the same class.
+12. The sheets and keys in a folder are never from different runs.
 
 ## Other rules
 - The obvious route is the shortest of those that cross the fewest faces: two faces if the walls are
@@ -70,6 +71,9 @@
 - sheets.html has no answers anywhere. Each sheet or key is its puzzle's usual page, with the pupil's
   name and place above the heading, and prints on exactly one A4 page. A name that might not fit is
   written smaller.
-- Both files are written in full before either replaces an old one, so that a full disk doesn't leave
-  new sheets beside old keys.
+- Both files are written in full before either old one is touched. So a full disk leaves the old pair,
+  as does a read-only file, a link or a folder in either one's place.
+- It's sheets.html that a stopped run may leave missing, and it then comes back with a new file's
+  permissions. Such a run may also leave hidden files, which the next one removes.
+- A list that can't be printed after the pages are saved counts as a failure that has changed them.
 - `sheet` and `key` refuse `--names`.

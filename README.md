@@ -43,6 +43,10 @@ before. To make one pupil's puzzle again, give `sheet` or `key` the level and nu
 pupil's sheet, with their name and place. **keys.html** has the marking list and then each key. A
 class usually takes under a second, unless it has experts: 60 of those take 20 to 40 seconds.
 
+The two files are never from different runs. If a run fails or is killed as it replaces them,
+sheets.html may be missing. If a failure has changed either file, its message says so. Run the command
+again to get both.
+
 The exit code is 2 for a wrong command line, a bad line in the file, too few or too many pupils, a
 class that runs out of seeds, or kept puzzles that can't be fitted in. It's 1 if the names can't be
 read or the pages can't be written.
@@ -124,10 +128,12 @@ lines on unfoldings. They say nothing of a class that's refused, or a run that c
 - That a beginner has just 238 possible pairs of answers, which is how the program knows when none is
   left. The list is compared with every puzzle around one corner of the largest tank, and with seeds
   drawn at random.
-- That a pupil's pages are those of `sheet` and `key` plus a name and a place, that their line in the
-  marking list has their key's answers, and that a full disk leaves the old pair of files. But the
-  sheets and keys may not match if a run fails or is killed just as it puts the two in place, or if
-  two runs save to one folder at once.
+- That a pupil's pages are those of `sheet` and `key` plus a name and a place, and that their line in
+  the marking list has their key's answers.
+- That a stopped run never leaves two runs' pages, that a failure says whether they've changed, and
+  that a full disk leaves the old pair. A simulation tries a kill, a power cut and a disk error at each
+  step of a save, and test/stopped.py tries kills and errors on a real disk. But the sheets and keys
+  may not match if two runs save to one folder at once.
 - That each sheet or key of a class prints on one A4 page, with no blank ones, and that the widest
   names touch nothing. test/class.py tries this in Chromium alone, with the fonts that it has.
 

@@ -1,5 +1,4 @@
 import cli
-import file_changes
 import io
 import markup
 import ./booklet
@@ -7,7 +6,8 @@ import ./key
 import ./marking
 import ./puzzle { Level }
 import ./roster
-import ./seating { Seat }
+import ./saving
+import ./seating
 import ./sheet
 
 // Makes a shortest-path puzzle on a glass box, as a page of SVG.
@@ -47,6 +47,10 @@ fn main() -> u8 {
   } catch e {
     return match e {
       io.Error(reason) => io.report(1, "gecko: {reason}")
+      saving.Unfinished { cause } => io.report(
+        1,
+        "gecko: {cause}; the pages in the folder have changed, so run the command again",
+      )
       roster.Error(reason) => io.report(2, "gecko: {reason}")
       seating.OutOfSeeds { place } =>
         io.report(2, "gecko: the pupil in place {place} would need a seed above the largest")
@@ -68,17 +72,12 @@ fn put_page(drawing: Html, out: Path?) { io.save_or_print(out, add => add(drawin
 
 fn make_class(names: Path, level: Level, first_seed: Int, out: Path?) {
   seats = seating.deal(roster.parse(io.read_text(names), level), first_seed)
-  if out is some(folder) { save_booklets(seats, folder) }
-  io.write_stdout(marking.with_tabs(seats))
-}
+  if out is some(folder) {
+    saving.save(folder, booklet.sheets(seats).text(), booklet.keys(seats).text())
+  }
 
-// Neither file replaces an old one until both are written, since new sheets beside old keys would
-// be marked wrongly.
-fn save_booklets(seats: [Seat], path: Path) {
-  folder = io.Folder.open_or_create(path)
-  file_changes.save_many((edit batch) => {
-    options = file_changes.SaveOptions { mode: 0o666 }  // as for a single page
-    batch.stage(folder, "sheets.html", options, add => add(booklet.sheets(seats).text()))
-    batch.stage(folder, "keys.html", options, add => add(booklet.keys(seats).text()))
-  })
+  io.write_stdout(marking.with_tabs(seats)) catch cause {
+    if out is none { fail cause }
+    fail saving.Unfinished { cause }
+  }
 }

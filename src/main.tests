@@ -427,14 +427,15 @@ test "however a run stops, the folder has one run's pages, and a failure says if
       }
     })
 
+    // `simulate` may add a power cut once the run has ended, which its message can't foresee.
     before = pages_in("set")
-    ran = simulate(() => run_command(save_command(200, "set")))
+    (ran, at_exit) = simulate(() => (run_command(save_command(200, "set")), pages_in("set")))
     after = pages_in("set")
     expect is_all_from(earlier) or is_all_from(later)
     if missing.is_empty() { expect after != [none, none] }
     if ran.exit_code == 0 { expect after == later }
     if ran.exit_code == 1 {
-      expect ran.stdout == "" and ran.stderr.contains(changed_notice) == (after != before)
+      expect ran.stdout == "" and ran.stderr.contains(changed_notice) == (at_exit != before)
     }
 
     expect run_command(save_command(200, "set")).exit_code == 0
