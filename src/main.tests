@@ -477,3 +477,13 @@ test "a read-only file or a link in either place leaves the folder as it was" wi
     expect (pages_in("set"), names_in("set")) == before
   })
 }
+
+test "two runs at once leave the folder as if one had run after the other" with scenarios {
+  set_time_limit(120s)
+  has_old_pair = each(false, true)
+  with_tool(() => {
+    write_file("names.txt", "Ada\nBen\n")
+    if has_old_pair { expect run_command(save_command(1, "set")).exit_code == 0 }
+    scenarios.check_concurrent(save_command(100, "set"), save_command(200, "set"))
+  })
+}
