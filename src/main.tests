@@ -487,3 +487,27 @@ test "two runs at once leave the folder as if one had run after the other" with 
     scenarios.check_concurrent(save_command(100, "set"), save_command(200, "set"))
   })
 }
+
+test "runs that overlap in any way leave one's pages, and a killed one holds up no other"
+    with scenarios {
+  set_time_limit(120s)
+  seeds: List<Int> = [100, 200, 300]
+  with_tool(() => {
+    runs = seeds.map(seed => pages_of(seed))
+    exit_codes = simulate(only: [:slow, :process_crash], () => {
+      started = seeds.map(seed => scenarios.start_command(save_command(seed, "set")))
+      started.map(process => process.wait_for_exit(1h))
+    })
+
+    expect runs.any(run => is_all_from(run))
+    if scenarios.current_failure() is none {
+      expect exit_codes == [0, 0, 0] and runs.has(pages_in("set"))
+      expect names_in("set") == page_files.sorted()
+    } else {
+      expect exit_codes.count(code => code == 0) >= 2
+    }
+
+    expect run_command(save_command(100, "set")).exit_code == 0
+    expect pages_in("set") == runs[0] and names_in("set") == page_files.sorted()
+  })
+}
