@@ -9,6 +9,9 @@
    with hand-picked numbers can leave a pupil so few puzzles that the search takes minutes or more. If
    they leave a beginner none, the class is refused at once. If they leave none at another level,
    the program can't tell, and searches until it's stopped.
+3. **What if the disk has no locks,** as a few network drives don't? Two runs couldn't take turns
+   there, so to keep rule 12, saving a class to it fails with exit code 1 and leaves the old pair.
+   Would you rather it saved anyway, and risked mixing two runs that start together?
 
 ## What must always hold
 1. No walk over the glass is shorter than the key's answer, and lengths are compared exactly.

@@ -45,7 +45,7 @@ class usually takes under a second, unless it has experts: 60 of those take 20 t
 
 The two files are never from different runs. If a run fails or is killed as it replaces them,
 sheets.html may be missing. If a failure has changed either file, its message says so. Run the command
-again to get both.
+again to get both. Runs that save to one folder at once take turns, and the last one's pages stay.
 
 The exit code is 2 for a wrong command line, a bad line in the file, too few or too many pupils, a
 class that runs out of seeds, or kept puzzles that can't be fitted in. It's 1 if the names can't be
@@ -132,8 +132,10 @@ lines on unfoldings. They say nothing of a class that's refused, or a run that c
   the marking list has their key's answers.
 - That a stopped run never leaves two runs' pages, that a failure says whether they've changed, and
   that a full disk leaves the old pair. A simulation tries a kill, a power cut and a disk error at each
-  step of a save, and test/stopped.py tries kills and errors on a real disk. But the sheets and keys
-  may not match if two runs save to one folder at once.
+  step of a save, and test/stopped.py tries kills and errors on a real disk.
+- That runs which save to one folder at once all succeed, and leave one's pages and no other file, and
+  that a killed one holds up no other. They take turns by a lock on the folder, which on a network
+  drive may not keep out another computer.
 - That each sheet or key of a class prints on one A4 page, with no blank ones, and that the widest
   names touch nothing. test/class.py tries this in Chromium alone, with the fonts that it has.
 

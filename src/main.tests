@@ -504,10 +504,24 @@ test "runs that overlap in any way leave one's pages, and a killed one holds up 
       expect exit_codes == [0, 0, 0] and runs.has(pages_in("set"))
       expect names_in("set") == page_files.sorted()
     } else {
-      expect exit_codes.count(code => code == 0) >= 2
+      expect exit_codes.all(code => code == 0 or code == 137)  // 137 is a run that was killed.
     }
 
     expect run_command(save_command(100, "set")).exit_code == 0
     expect pages_in("set") == runs[0] and names_in("set") == page_files.sorted()
+  })
+}
+
+test "a disk where runs can't take turns is refused, and keeps the old pair" with scenarios {
+  with_tool(() => {
+    expect run_class("Ada\n", "--out set").exit_code == 0
+    before = pages_in("set")
+    scenarios.main_host().edit_disk((edit disk) => { disk.has_flock = false })
+    expect run_class("Ben\n", "--out set") == CommandResult {
+      exit_code: 1,
+      stderr: "gecko: \"set\": the disk or system doesn't support that\n",
+    }
+
+    expect pages_in("set") == before
   })
 }

@@ -14,6 +14,7 @@ pub data Unfinished { cause: io.Error }
 // missing because a file that's made again loses its permissions, and keys may be private.
 pub fn save(path: Path, sheets: Str, keys: Str) {
   folder = io.Folder.open_or_create(path)
+  _lock = folder.lock()  // It makes no file, and ends with the run, even one that's killed.
   var has_changed = false
   with_draft(folder, sheets_name, sheets, new_sheets => {
     with_draft(folder, keys_name, keys, new_keys => {
