@@ -585,3 +585,30 @@ test "names that only come close get no warning" with scenarios {
     ])
   })
 }
+
+// A pupil's columns, and how many spaces an editor makes of each tab between them.
+data Paste { level: Level, number: i32?, spaces: u8, has_trailing_gap: Bool }
+
+test "no pupil's level or puzzle is lost to spaces without a warning for their line" (
+  lines: [Paste?; 5],
+) with scenarios {
+  set_time_limit(120s)
+  var names = "", pasted = List<Int>()
+  for at, line in lines {
+    names.add(["Ada", "Zoë Lowe", "Pupil 3", "expert", "Ng, Kim"][at])
+    if line is some(paste) {
+      gap = " ".repeat(1 + paste.spaces % 4)
+      names.add("{gap}{paste.level.name}")
+      if paste.number is some(number) { names.add("{gap}{number}") }
+      if paste.has_trailing_gap { names.add("{gap}\r") }
+      pasted.push(at + 1)
+    }
+
+    names.add("\n")
+  }
+
+  with_tool(() => {
+    ran = run_class(names)
+    expect ran.exit_code == 0 and ran.stderr == warnings(pasted)
+  })
+}
