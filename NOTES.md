@@ -68,6 +68,9 @@
   isn't spelled as `--level` takes it, or a name that's empty, has over 40 code points or has a
   control character (U+0000 to U+001F and U+007F to U+009F). The first bad line is reported, by its
   number among all of the file's lines.
+- Warnings about lost tabs come once the whole names file is accepted, and before any dealing. So a
+  class that's then refused still gets them, and a file with a bad line doesn't. They go by the name
+  alone, even if other columns follow it, and its number may be too large for a seed.
 - A class is refused if it would need a seed above the largest, if two kept puzzles within six places
   clash, or if a beginner's neighbors clash with every puzzle there is. Earlier pupils aren't dealt
   again to make room. A refused class writes nothing, and no failure prints a list.

@@ -69,6 +69,11 @@ less than 1 cm from that of a puzzle kept within six places, before or after the
 refused if two kept puzzles within six places are that close, or if they leave a beginner no puzzle
 at all. The message names the places, so that you can move a pupil or drop a number.
 
+Columns need tabs, and some editors turn those into spaces. A line such as `Cleo    intermediate    3`
+is then one name, and Cleo loses her level and her puzzle. The class is still made, but standard error
+has a warning for each line whose name ends in a space and a level, perhaps followed by spaces and a
+number. Other pastes aren't noticed, such as one with an empty level.
+
 ## What's proved
 
 These hold for every tank, of any size.
@@ -120,7 +125,7 @@ lines on unfoldings. They say nothing of a class that's refused, or a run that c
   have to show the tank from the same angle, with glass that can be seen through.
 - That no word is hidden by another, or by a line or an animal. This is tried on seeds drawn at
   random, with Helvetica's letter widths.
-- Reading the command line and the names file.
+- Reading the command line and the names file, and warning of lines that have lost their tabs.
 - That a kept puzzle uses up no seed, that a class skips no seed that it could have used, and that
   it's only refused when it should be. The tests compare the seeds with those of a simpler version.
   There's no limit on the seeds that are tried, so hand-picked puzzle numbers can make a run take

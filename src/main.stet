@@ -71,7 +71,14 @@ fn main() -> u8 {
 fn put_page(drawing: Html, out: Path?) { io.save_or_print(out, add => add(drawing.xml())) }
 
 fn make_class(names: Path, level: Level, first_seed: Int, out: Path?) {
-  seats = seating.deal(roster.parse(io.read_text(names), level), first_seed)
+  class = roster.parse(io.read_text(names), level)
+  for number in class.lines_missing_tabs {
+    Log.line(
+      "gecko: warning: line {number}: the level is read as part of the name, since columns need tabs between them"
+    )
+  }
+
+  seats = seating.deal(class.pupils, first_seed)
   if out is some(folder) {
     saving.save(folder, booklet.sheets(seats).text(), booklet.keys(seats).text())
   }

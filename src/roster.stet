@@ -7,6 +7,11 @@ const longest_name = 40  // in code points
 // `number` is the seed of a puzzle that the pupil keeps from an earlier lesson.
 pub data Pupil { name: Text, level: Level, number: Int? = none }
 
+pub data Roster {
+  pupils: List<Pupil>,
+  lines_missing_tabs: List<Int>,  // the numbers of the lines whose tabs seem to have become spaces
+}
+
 table Problem   | message: LogLine {
   third_tab     | "there's a third tab"
   no_name       | "the name is missing"
@@ -29,20 +34,21 @@ pub Error is Shown {
 }
 
 // `usual_level` is for the pupils who have none of their own.
-pub fn parse(text: Str, usual_level: Level) -> List<Pupil> {
-  var pupils = List<Pupil>()
+pub fn parse(text: Str, usual_level: Level) -> Roster {
+  var pupils = List<Pupil>(), lines_missing_tabs = List<Int>()
 
   // `lines()` would keep the carriage return of a last line that has no line feed.
   for index, ended in text.trim_prefix("\u{feff}").split('\n').list() {
     line = ended.trim_suffix("\r")
     if line.bytes.all(byte => byte is ' ' | '\t') { continue }
     pupil = parse_line(line, usual_level) catch problem { fail Error.bad_line(index + 1, problem) }
+    if ends_like_columns(pupil.name) { lines_missing_tabs.push(index + 1) }
     pupils.push(pupil)
   }
 
   if pupils.is_empty() { fail Error.no_pupils }
   if pupils.size > most_pupils { fail Error.too_many_pupils }
-  pupils
+  Roster { pupils, lines_missing_tabs }
 }
 
 fn parse_line(line: Str, usual_level: Level) -> Pupil {
@@ -66,6 +72,19 @@ fn parse_line(line: Str, usual_level: Level) -> Pupil {
 fn parse_number(cell: Str) -> Int {
   if cell.starts_with("+") { fail Problem.bad_number }  // `to_int` would accept it.
   cell.to_int() else fail Problem.bad_number
+}
+
+// Returns true if the name ends in a space and a level, perhaps followed by spaces and a number.
+fn ends_like_columns(name: Str) -> Bool {
+  var words = name.split(' ').filter(word => not word.is_empty())
+  if words.last() is some(word) and looks_like_number(word) { _ = words.pop() }
+  words.size >= 2 and Level.from_name(words[words.size - 1]) is not none
+}
+
+// Unlike a puzzle's number, it may be of any size.
+fn looks_like_number(word: Str) -> Bool {
+  digits = word.trim_prefix("-")
+  not digits.is_empty() and digits.bytes.all(byte => byte.is_digit())
 }
 
 fn is_control(letter: Char) -> Bool { letter is '\u{0}'..='\u{1f}' | '\u{7f}'..='\u{9f}' }

@@ -1,9 +1,9 @@
 import unicode
 
-fn names(text: Str) -> List<Text> { parse(text, :beginner).map(pupil => pupil.name) }
+fn names(text: Str) -> List<Text> { parse(text, :beginner).pupils.map(pupil => pupil.name) }
 
 test "a pupil has their own level, or else the usual one" {
-  expect parse("Ada\texpert\nBen\nCleo\t\nDev\t  \nEli\t beginner \n", :intermediate) == [
+  expect parse("Ada\texpert\nBen\nCleo\t\nDev\t  \nEli\t beginner \n", :intermediate).pupils == [
     Pupil { name: "Ada", level: :expert },
     Pupil { name: "Ben", level: :intermediate },
     Pupil { name: "Cleo", level: :intermediate },
@@ -13,15 +13,16 @@ test "a pupil has their own level, or else the usual one" {
 }
 
 test "a third column has the number of a puzzle to keep, unless it's empty" {
-  expect parse("Ada\texpert\t7\nBen\t\t -057 \r\nCleo\texpert\t\nDev\t\t \n", :intermediate) == [
-    Pupil { name: "Ada", level: :expert, number: 7 },
-    Pupil { name: "Ben", level: :intermediate, number: -57 },
-    Pupil { name: "Cleo", level: :expert },
-    Pupil { name: "Dev", level: :intermediate },
-  ]
+  expect parse("Ada\texpert\t7\nBen\t\t -057 \r\nCleo\texpert\t\nDev\t\t \n", :intermediate).pupils
+    == [
+      Pupil { name: "Ada", level: :expert, number: 7 },
+      Pupil { name: "Ben", level: :intermediate, number: -57 },
+      Pupil { name: "Cleo", level: :expert },
+      Pupil { name: "Dev", level: :intermediate },
+    ]
 }
 
-fn number_in(cell: Str) -> Int? { parse("Ada\t\t{cell}\n", :beginner)[0].number }
+fn number_in(cell: Str) -> Int? { parse("Ada\t\t{cell}\n", :beginner).pupils[0].number }
 
 test "any number that a marking list prints is read back" (number: Int) {
   expect number_in("{number}") == number
@@ -109,4 +110,44 @@ test "a class has 1 to 60 pupils" {
   expect names("Ada").size == 1
   expect names("Ada\n\n".repeat(60)).size == 60
   expect names("Ada\n".repeat(61)) fails Error.too_many_pupils
+}
+
+test "a line is missing its tabs just when its name ends in a space, a level and perhaps a number" {
+  (start, start_counts) = each(
+    ("A ", true),
+    ("A  B    ", true),
+    ("expert ", true),
+    ("7 ", true),
+    ("", false),
+    ("  ", false),
+    ("A in", false),
+    ("A\u{a0}", false),
+  )
+  (level, level_counts) = each(
+    ("beginner", true),
+    ("intermediate", true),
+    ("expert", true),
+    ("Expert", false),
+    ("exper", false),
+  )
+  (end, end_counts) = each(
+    ("", true),
+    ("  ", true),
+    (" 3", true),
+    ("   -03 ", true),
+    (" 9223372036854775808", true),
+    ("3", false),
+    (" -", false),
+    (" --3", false),
+    (" +3", false),
+    (" - 3", false),
+    (" 3 4", false),
+    (" 2b", false),
+    (" 2.0", false),
+    (" ٧", false),
+    ("\u{a0}3", false),
+  )
+  columns = each("", "\texpert\t7")
+  found = parse("Ada\n{start}{level}{end}{columns}", :beginner).lines_missing_tabs
+  expect found == if start_counts and level_counts and end_counts { [2] } else { [] }
 }
