@@ -612,3 +612,35 @@ test "no pupil's level or puzzle is lost to spaces without a warning for their l
     expect ran.exit_code == 0 and ran.stderr == warnings(pasted)
   })
 }
+
+test "the help for a class says how to get new puzzles" with scenarios {
+  with_tool(() => {
+    help = run_command("class --help").stdout.words().list().join(" ")
+    expect help.contains(
+      "For new puzzles, --seed has to be above every number dealt in earlier lessons"
+    )
+  })
+}
+
+test "a second lesson from a higher seed has new puzzles for all who keep none" with scenarios {
+  with_tool(() => {
+    expect run_class("Ada\nBen\nCleo\nDev\n", "--seed 1 --out set") == listing([
+      "1\tAda\tbeginner\t1\t√745 ≈ 27.29 cm\t√625 = 25 cm\tright → lid → back",
+      "2\tBen\tbeginner\t2\t√530 ≈ 23.02 cm\t√400 = 20 cm\tleft → lid → back",
+      "3\tCleo\tbeginner\t3\t√1557 ≈ 39.46 cm\t√1225 = 35 cm\tright → lid → front",
+      "4\tDev\tbeginner\t4\t√964 ≈ 31.05 cm\t√900 = 30 cm\tback → floor → right",
+    ])
+
+    names = "Ada\nBen\tbeginner\t2\nCleo\nDev\n"
+    second = run_class(names, "--seed 5 --out set")
+    expect second == listing([
+      "1\tAda\tbeginner\t5\t√1370 ≈ 37.01 cm\t√900 = 30 cm\tfront → lid → left",
+      "2\tBen\tbeginner\t2\t√530 ≈ 23.02 cm\t√400 = 20 cm\tleft → lid → back",
+      "3\tCleo\tbeginner\t8\t√1033 ≈ 32.14 cm\t√841 = 29 cm\tback → lid → left",
+      "4\tDev\tbeginner\t9\t√1972 ≈ 44.41 cm\t√1600 = 40 cm\tback → lid → right",
+    ])
+
+    expect run_class(names, "--seed 5 --out again") == second
+    expect pages_in("again") == pages_in("set")
+  })
+}
