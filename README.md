@@ -51,6 +51,29 @@ The exit code is 2 for a wrong command line, a bad line in the file, too few or 
 class that runs out of seeds, or kept puzzles that can't be fitted in. It's 1 if the names can't be
 read or the pages can't be written.
 
+### New puzzles for a later lesson
+
+The program doesn't remember earlier lessons. For new puzzles, `--seed` has to be above every number
+dealt in earlier lessons, or pupils may get their own old puzzles again, or a classmate's. Here the
+first lesson's highest number is 4, so the second starts at 5, and a third would start at 10. Ben keeps
+his puzzle, as the next section explains.
+
+    $ printf 'Ada\nBen\nCleo\nDev\n' > names.txt
+    $ tmp/gecko class --names names.txt --seed 1 --out tmp/set
+    Place  Name  Level     Puzzle  Question 1        Question 2     Route
+    1      Ada   beginner  1       √745 ≈ 27.29 cm   √625 = 25 cm   right → lid → back
+    2      Ben   beginner  2       √530 ≈ 23.02 cm   √400 = 20 cm   left → lid → back
+    3      Cleo  beginner  3       √1557 ≈ 39.46 cm  √1225 = 35 cm  right → lid → front
+    4      Dev   beginner  4       √964 ≈ 31.05 cm   √900 = 30 cm   back → floor → right
+
+    $ printf 'Ada\nBen\tbeginner\t2\nCleo\nDev\n' > names.txt
+    $ tmp/gecko class --names names.txt --seed 5 --out tmp/set
+    Place  Name  Level     Puzzle  Question 1        Question 2     Route
+    1      Ada   beginner  5       √1370 ≈ 37.01 cm  √900 = 30 cm   front → lid → left
+    2      Ben   beginner  2       √530 ≈ 23.02 cm   √400 = 20 cm   left → lid → back
+    3      Cleo  beginner  8       √1033 ≈ 32.14 cm  √841 = 29 cm   back → lid → left
+    4      Dev   beginner  9       √1972 ≈ 44.41 cm  √1600 = 40 cm  back → lid → right
+
 ### Keeping a puzzle from an earlier lesson
 
 After the level, add a tab and the puzzle's number. You can paste a pupil's Name, Level and Puzzle

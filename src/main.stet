@@ -19,9 +19,11 @@ data Options {
 }
 
 type Command =
-  | sheet         // the pupil's page, with the measured tank
-  | key           // the answers to the sheet with the same level and seed
-  | class(Class)  // a puzzle for each pupil, starting at the seed, and their marking list
+  | sheet  // the pupil's page, with the measured tank
+  | key    // the answers to the sheet with the same level and seed
+  // a puzzle for each pupil, starting at the seed, and their marking list. For new puzzles, --seed
+  // has to be above every number dealt in earlier lessons
+  | class(Class)
 
 data Class {
   // a line for each pupil: a name, perhaps a tab and their own level, and perhaps another tab and
