@@ -226,6 +226,11 @@ test "a class that can't be made exits with 2, says why and writes nothing" with
       "",
       "the pupils in places 1 and 3 keep puzzles with answers less than 1 cm apart",
     ),
+    (
+      "Ada\nBen\tbeginner\t2\nCleo\nDev\nFay\nGus\nHana\nIvo\tbeginner\t27\n",
+      "--seed 200",
+      "the pupils in places 2 and 8 keep puzzles with answers less than 1 cm apart",
+    ),
   )
   with_tool(() => {
     ran = run_class(names, "--out set {options}")
@@ -268,6 +273,42 @@ test "a pupil is dealt a puzzle if even one pair of answers is left" with scenar
     without_ada = run_class(hemmed_in.trim_prefix("Ada\t\t218"))
     expect without_ada.stdout.contains("\tGus\tbeginner\t92\t√900 = 30 cm\t√676 = 26 cm\t")
     expect run_class(hemmed_in.replace("Gus", "Gus\tintermediate")).exit_code == 0
+  })
+}
+
+test "an expert between twelve kept puzzles gets one that's within reach" with scenarios {
+  set_time_limit(120s)
+  names = """
+    P1\texpert\t120
+    P2\texpert\t613
+    P3\texpert\t1106
+    P4\texpert\t1395
+    P5\texpert\t1007
+    P6\texpert\t1049
+    P7\texpert\t
+    P8\texpert\t1297
+    P9\texpert\t1295
+    P10\texpert\t991
+    P11\texpert\t1193
+    P12\texpert\t317
+    P13\texpert\t1051
+    """
+  with_tool(() => {
+    expect run_class(names, "--seed 1535") == listing([
+      "1\tP1\texpert\t120\t√4628 ≈ 68.03 cm\t√4178 ≈ 64.64 cm\tright → back → floor → front → left",
+      "2\tP2\texpert\t613\t√8101 ≈ 90.01 cm\t√7345 ≈ 85.70 cm\tleft → back → lid → front → right",
+      "3\tP3\texpert\t1106\t√5193 ≈ 72.06 cm\t√4985 ≈ 70.60 cm\tback → right → floor → left → front",
+      "4\tP4\texpert\t1395\t√6266 ≈ 79.16 cm\t√5540 ≈ 74.43 cm\tback → left → lid → right → front",
+      "5\tP5\texpert\t1007\t√7234 ≈ 85.05 cm\t√7012 ≈ 83.74 cm\tright → back → floor → front → left",
+      "6\tP6\texpert\t1049\t√3917 ≈ 62.59 cm\t√3709 ≈ 60.90 cm\tright → lid → front → floor → left",
+      "7\tP7\texpert\t1539\t√7745 ≈ 88.01 cm\t√7569 = 87 cm\tfront → left → floor → right → back",
+      "8\tP8\texpert\t1297\t√4904 ≈ 70.03 cm\t√4394 ≈ 66.29 cm\tright → back → floor → front → left",
+      "9\tP9\texpert\t1295\t√5485 ≈ 74.06 cm\t√5281 ≈ 72.67 cm\tback → left → floor → right → front",
+      "10\tP10\texpert\t991\t√4226 ≈ 65.01 cm\t√4082 ≈ 63.89 cm\tleft → front → floor → back → right",
+      "11\tP11\texpert\t1193\t√6893 ≈ 83.02 cm\t√6725 ≈ 82.01 cm\tfront → floor → left → lid → back",
+      "12\tP12\texpert\t317\t√3677 ≈ 60.64 cm\t√3425 ≈ 58.52 cm\tfront → right → floor → left → back",
+      "13\tP13\texpert\t1051\t√6565 ≈ 81.02 cm\t√5777 ≈ 76.01 cm\tleft → back → floor → front → right",
+    ])
   })
 }
 
