@@ -44,6 +44,15 @@ fn clash(a: Answers, b: Answers) -> Bool {
   are_close(a.obvious, b.obvious) or are_close(a.winner, b.winner)
 }
 
+// Returns true if this is an intermediate or an expert who has to be dealt a puzzle, and has a kept
+// one within six places.
+spec fn has_limit(pupils: [Pupil], at: Int) -> Bool {
+  0 <= at < pupils.size
+    and pupils[at].number is none
+    and pupils[at].level != :beginner
+    and any j in 0..pupils.size { at - 6 <= j <= at + 6 and pupils[j].number is not none }
+}
+
 pub fn deal(pupils: [Pupil], first_seed: Int) -> List<Seat> {
   claim if succeeds {
     result.size == pupils.size and every i, seat in result {
@@ -80,6 +89,17 @@ pub fn deal(pupils: [Pupil], first_seed: Int) -> List<Seat> {
   claim if succeeds {
     every i in 0..result.size, j in 0..i {
       if i - j <= 6 { cannot_copy(result[j].puzzle, result[i].puzzle) }
+    }
+  }
+
+  // A search with a limit never gets past its 500th seed, wherever it starts.
+  claim if succeeds {
+    every i in 0..result.size {
+      if has_limit(pupils, i) {
+        result[i].seed < first_seed + 500 or any j in 0..i {
+          pupils[j].number is none and result[i].seed <= result[j].seed + 500
+        }
+      }
     }
   }
 
