@@ -1,15 +1,7 @@
 # Notes
 
 ## Open questions about the spec
-1. **What if a kept puzzle clashes with a neighbor's?** The ticket on keeping puzzles doesn't say, and
-   doesn't name rule 8, so that rule stands. A pupil who's dealt a puzzle also avoids those kept in
-   the next six places. If two pupils within six places keep puzzles that clash, the class is refused,
-   and the teacher has to move one or drop a number. Would you rather have only a warning?
-2. **Should a long search give up?** No ticket gives a limit, so there's none. But twelve neighbors
-   with hand-picked numbers can leave a pupil so few puzzles that the search takes minutes or more. If
-   they leave a beginner none, the class is refused at once. If they leave none at another level,
-   the program can't tell, and searches until it's stopped.
-3. **What if the disk has no locks,** as a few network drives don't? Two runs couldn't take turns
+1. **What if the disk has no locks,** as a few network drives don't? Two runs couldn't take turns
    there, so to keep rule 12, saving a class to it fails with exit code 1 and leaves the old pair.
    Would you rather it saved anyway, and risked mixing two runs that start together?
 
@@ -72,8 +64,10 @@
   class that's then refused still gets them, and a file with a bad line doesn't. They go by the name
   alone, even if other columns follow it, and its number may be too large for a seed.
 - A class is refused if it would need a seed above the largest, if two kept puzzles within six places
-  clash, or if a beginner's neighbors clash with every puzzle there is. Earlier pupils aren't dealt
-  again to make room. A refused class writes nothing, and no failure prints a list.
+  clash, if a beginner's neighbors clash with every puzzle there is, or if a search reaches its limit
+  of 500 seeds. Earlier pupils aren't dealt again to make room. A refused class writes nothing, and no
+  failure prints a list.
+- If a search's 500th seed is also the largest, the message is the one about the limit.
 - sheets.html has no answers anywhere. Each sheet or key is its puzzle's usual page, with the pupil's
   name and place above the heading, and prints on exactly one A4 page. A name that might not fit is
   written smaller.

@@ -92,6 +92,11 @@ less than 1 cm from that of a puzzle kept within six places, before or after the
 refused if two kept puzzles within six places are that close, or if they leave a beginner no puzzle
 at all. The message names the places, so that you can move a pupil or drop a number.
 
+For an intermediate or an expert with a kept puzzle within six places, on either side, at most 500
+seeds are tried, counting the one where their search starts. For an expert that takes about a minute.
+If none fits, the class is refused, and the message gives the place. Try another `--seed`, or drop a
+neighbor's number. Other searches have no limit.
+
 Columns need tabs, and some editors turn those into spaces. A line such as `Cleo    intermediate    3`
 is then one name, and Cleo loses her level and her puzzle. The class is still made, but standard error
 has a warning for each line whose name ends in a space and a level, perhaps followed by spaces and a
@@ -127,9 +132,13 @@ In every class that's made:
 - The other pupils' seeds rise from place to place, and none is below `--seed`. If nobody has a
   number, the first pupil has `--seed` itself.
 
+Whether a class is made or refused, no more than 500 seeds are tried for an intermediate or an expert
+with a kept puzzle within six places, and that limit is never the reason to give up on anyone else.
+
 The proofs start after the command line and the names file have been read. They stop at each puzzle's
 measurements and answers, and don't reach the pages or the marking list. They compare only straight
-lines on unfoldings. They say nothing of a class that's refused, or a run that crashes or never ends.
+lines on unfoldings. Apart from that limit, they say nothing of a class that's refused, or a run that
+crashes or never ends.
 
 ## What's only tested
 
@@ -151,8 +160,8 @@ lines on unfoldings. They say nothing of a class that's refused, or a run that c
 - Reading the command line and the names file, and warning of lines that have lost their tabs.
 - That a kept puzzle uses up no seed, that a class skips no seed that it could have used, and that
   it's only refused when it should be. The tests compare the seeds with those of a simpler version.
-  There's no limit on the seeds that are tried, so hand-picked puzzle numbers can make a run take
-  minutes. If they leave an intermediate or an expert no puzzle, it runs until it's stopped.
+  That a search uses all of its tries before it gives up is tested with small limits, and with the
+  real one by slow/long_search.sh, which takes minutes and has to be run by hand.
 - That a beginner has just 238 possible pairs of answers, which is how the program knows when none is
   left. The list is compared with every puzzle around one corner of the largest tank, and with seeds
   drawn at random.

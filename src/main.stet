@@ -64,6 +64,10 @@ fn main() -> u8 {
         2,
         "gecko: every puzzle for the pupil in place {place} is too close to a neighbor's",
       )
+      seating.GaveUp { place, tries } => io.report(
+        2,
+        "gecko: none of {tries} puzzles suits the pupil in place {place}, so try another --seed, or drop a neighbor's number",
+      )
     }
   }
 
@@ -73,6 +77,8 @@ fn main() -> u8 {
 fn put_page(drawing: Html, out: Path?) { io.save_or_print(out, add => add(drawing.xml())) }
 
 fn make_class(names: Path, level: Level, first_seed: Int, out: Path?) {
+  claim before seating.deal(_, _, most_tries) { most_tries == 500 }
+
   class = roster.parse(io.read_text(names), level)
   for number in class.lines_missing_tabs {
     Log.line(

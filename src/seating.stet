@@ -23,6 +23,11 @@ pub data KeptClash { earlier: Int, later: Int }
 // Every puzzle at the level of the pupil in this place clashes with a neighbor's.
 pub data NoPuzzleLeft { place: Int }
 
+// The search for the pupil in this place tried as many seeds as it may, and none fitted.
+pub data GaveUp { place: Int, tries: Int }
+
+type Tries = Int where it >= 1
+
 // Returns true if the answers to question 1 are at least 1 cm apart, and so are those to
 // question 2.
 spec fn cannot_copy(a: Puzzle, b: Puzzle) -> Bool {
@@ -53,7 +58,8 @@ spec fn has_limit(pupils: [Pupil], at: Int) -> Bool {
     and any j in 0..pupils.size { at - 6 <= j <= at + 6 and pupils[j].number is not none }
 }
 
-pub fn deal(pupils: [Pupil], first_seed: Int) -> List<Seat> {
+// `most_tries` is the limit on a search that has one. Only tests lower it.
+pub fn deal(pupils: [Pupil], first_seed: Int, most_tries: Tries = 500) -> List<Seat> {
   claim if succeeds {
     result.size == pupils.size and every i, seat in result {
       seat.place == i + 1 and seat.name == pupils[i].name and seat.puzzle.level == pupils[i].level
@@ -92,16 +98,22 @@ pub fn deal(pupils: [Pupil], first_seed: Int) -> List<Seat> {
     }
   }
 
-  // A search with a limit never gets past its 500th seed, wherever it starts.
+  // A search with a limit never gets past it, wherever it starts, and no other search gives up.
   claim if succeeds {
     every i in 0..result.size {
       if has_limit(pupils, i) {
-        result[i].seed < first_seed + 500 or any j in 0..i {
-          pupils[j].number is none and result[i].seed <= result[j].seed + 500
+        result[i].seed < first_seed + most_tries or any j in 0..i {
+          pupils[j].number is none and result[i].seed <= result[j].seed + most_tries
         }
       }
     }
   }
+
+  claim before find_seat(_, place, _, _, limit) {
+    if has_limit(pupils, place - 1) { limit == most_tries }
+  }
+
+  claim if fails GaveUp { place, .. } { has_limit(pupils, place - 1) }
 
   kept = kept_seats(pupils)
   var seats = List<Seat>(), last_dealt: Int? = none
@@ -123,6 +135,18 @@ pub fn deal(pupils: [Pupil], first_seed: Int) -> List<Seat> {
       if kept[j] is some(seat) { seats[j] == seat }
     }
 
+    invariant if last_dealt is some(seed) {
+      any j in 0..at { pupils[j].number is none and seats[j].seed == seed }
+    }
+
+    invariant every i in 0..at {
+      if has_limit(pupils, i) {
+        seats[i].seed < first_seed + most_tries or any j in 0..i {
+          pupils[j].number is none and seats[i].seed <= seats[j].seed + most_tries
+        }
+      }
+    }
+
     // Whoever is seated is already clear of the kept puzzles to come.
     invariant every j in 0..at, i in at..kept.size {
       if i - j <= neighbor_count and kept[i] is some(seat) {
@@ -142,15 +166,32 @@ pub fn deal(pupils: [Pupil], first_seed: Int) -> List<Seat> {
     // A kept puzzle can't give way, so those ahead have to be avoided too.
     before = seats.last_items(neighbor_count).map(seat => seat.puzzle.answers())
     ahead = kept[at + 1..].first_items(neighbor_count).filter_map(seat => seat?.puzzle.answers())
+    neighbors = before + ahead
+    prove every i in at + 1..kept.size {
+      if i - at <= neighbor_count and kept[i] is some(seat) { neighbors.has(seat.puzzle.answers()) }
+    } by {
+      if i - at <= neighbor_count {
+        prove kept[at + 1..].first_items(neighbor_count)[i - at - 1] == kept[i]
+      }
+    }
 
     place = at + 1
     lowest = if last_dealt is some(seed) { seed_after(seed, place) } else { first_seed }
-    seat = find_seat(pupil, place, lowest, before + ahead)
+    limit: Tries? = if may_be_hemmed_in(pupils, at) { most_tries } else { none }
+    seat = find_seat(pupil, place, lowest, neighbors, limit)
     last_dealt = seat.seed
     seats.push(seat)
   }
 
   seats
+}
+
+// Kept puzzles may leave a pupil none, and only for a beginner can `find_seat` tell.
+fn may_be_hemmed_in(pupils: [Pupil], at: Int) -> Bool {
+  claim if pupils[at].number is none { result == has_limit(pupils, at) }
+
+  nearby = pupils[max(at - neighbor_count, 0)..min(at + neighbor_count + 1, pupils.size)]
+  pupils[at].level != :beginner and nearby.any(other => other.number is not none)
 }
 
 // Seats the pupils who have a number, and leaves the other places empty.
@@ -200,7 +241,11 @@ fn kept_seats(pupils: [Pupil]) -> List<Seat?> {
 }
 
 // Takes the first seed, from `lowest` up, whose puzzle clashes with no neighbor's.
-fn find_seat(pupil: Pupil, place: Int, lowest: Int, neighbors: [Answers]) -> Seat {
+fn find_seat(pupil: Pupil, place: Int, lowest: Int, neighbors: [Answers], limit: Tries?) -> Seat {
+  claim if limit is some(tries) { puzzle.make.calls.size <= tries }
+  claim if succeeds and limit is some(tries) { result.seed < lowest + tries }
+  claim if fails GaveUp(gave_up) { gave_up.place == place and limit is not none }
+
   claim if succeeds {
     result.place == place and result.name == pupil.name and result.puzzle.level == pupil.level
   }
@@ -221,13 +266,18 @@ fn find_seat(pupil: Pupil, place: Int, lowest: Int, neighbors: [Answers]) -> Sea
     fail NoPuzzleLeft { place }
   }
 
-  var seed = lowest
+  var seed = lowest, tries = 0
   loop {
+    invariant puzzle.make.calls.size == tries and seed == lowest + tries
+    invariant if limit is some(most) { tries < most }
+
     made = puzzle.make(pupil.level, seed)
     if fits(made.answers(), neighbors) {
       return Seat { place, name: pupil.name, seed, puzzle: made }
     }
 
+    tries += 1
+    if tries == limit { fail GaveUp { place, tries } }
     seed = seed_after(seed, place)
   }
 }

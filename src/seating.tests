@@ -108,8 +108,8 @@ fn look_alike(a: Puzzle, b: Puzzle) -> Bool {
 }
 
 // The rule with numbers, written plainly: the kept puzzles go down first, and then each gap is
-// filled to suit all that's near it. Returns none if the class has to be refused.
-fn model_class(pupils: [Pupil], first_seed: Int) -> List<Int>? {
+// filled to suit all that's near it. Returns none if two kept puzzles clash.
+fn model_class(pupils: [Pupil], first_seed: Int, most_tries: Int) -> List<Int>? {
   var found = pupils.map(pupil => pupil.number else 0), placed = Map<Int, Puzzle>()
   for at, pupil in pupils {
     number = pupil.number else continue
@@ -120,7 +120,15 @@ fn model_class(pupils: [Pupil], first_seed: Int) -> List<Int>? {
 
   var seed = first_seed
   for at, pupil in pupils {
+    is_near_kept = placed.any(
+      (other_at, _) => (other_at - at).abs() <= 6 and pupils[other_at].number is not none
+    )
+    start = seed
     while not placed.has(at) {
+      if is_near_kept and pupil.level != :beginner and seed == start + most_tries {
+        fail GaveUp { place: at + 1, tries: most_tries }
+      }
+
       made = puzzle.make(pupil.level, seed)
       if fits_in(placed, at, made) {
         placed[at] = made
@@ -142,6 +150,7 @@ fn fits_in(placed: Map<Int, Puzzle>, at: Int, made: Puzzle) -> Bool {
 test "a class where some keep their puzzles gets the model's seeds, or its refusal" (
   first: i32,
   lines: [(Bool, u8); 10],
+  small: u8,
 ) {
   set_time_limit(120s)
   pupils = lines.map(((is_new, draw)) => Pupil {
@@ -150,9 +159,42 @@ test "a class where some keep their puzzles gets the model's seeds, or its refus
     number: if draw % 3 == 1 { Int(first) + draw % 20 } else { none },
   })
 
-  if model_class(pupils, first) is some(expected) {
-    expect deal(pupils, first).map(seat => seat.seed) == expected
-  } else {
-    expect deal(pupils, first) fails KeptClash { .. }
+  // Only a small limit is ever reached here.
+  for most_tries in [500, 1 + Int(small) % 4] {
+    modeled = model_class(pupils, first, most_tries) catch gave_up {
+      expect deal(pupils, first, most_tries) fails GaveUp {
+        place: gave_up.place,
+        tries: most_tries,
+      }
+
+      continue
+    }
+
+    if modeled is some(expected) {
+      expect deal(pupils, first, most_tries).map(seat => seat.seed) == expected
+    } else {
+      expect deal(pupils, first, most_tries) fails KeptClash { .. }
+    }
   }
+}
+
+fn intermediates_seeds(numbers: [Int?], first_seed: Int, most_tries: Int) -> List<Int> {
+  pupils = numbers.map(number => Pupil { name: "Sam", level: :intermediate, number })
+  deal(pupils, first_seed, most_tries).map(seat => seat.seed)
+}
+
+// Intermediate 56 clashes with 55, and 57 doesn't.
+test "the limit counts the seed where a search starts, and the last one may still be dealt" {
+  expect intermediates_seeds([55, none], 55, 3) == [55, 57]
+  expect intermediates_seeds([55, none], 55, 2) fails GaveUp { place: 2, tries: 2 }
+  expect intermediates_seeds([none, 55], 55, 2) fails GaveUp { place: 1, tries: 2 }
+
+  last = Int.max_value()
+  expect intermediates_seeds([last, none], last, 1) fails GaveUp { place: 2, tries: 1 }
+  expect intermediates_seeds([last, none], last, 2) fails OutOfSeeds { place: 2 }
+}
+
+test "a beginner's search has no limit, and nor has one with no kept puzzle near" {
+  expect deal(beginners([1, none]), 1, 1).map(seat => seat.seed) == [1, 2]
+  expect intermediates_seeds([none, none], 55, 1) == [55, 57]
 }
