@@ -49,7 +49,7 @@ again to get both. Runs that save to one folder at once take turns, and the last
 
 The exit code is 2 for a wrong command line, a bad line in the file, too few or too many pupils, a
 class that runs out of seeds, or kept puzzles that can't be fitted in. It's 1 if the names can't be
-read or the pages can't be written.
+read, the pages can't be written or the list can't be printed.
 
 ### New puzzles for a later lesson
 
@@ -132,8 +132,8 @@ In every class that's made:
 - The other pupils' seeds rise from place to place, and none is below `--seed`. If nobody has a
   number, the first pupil has `--seed` itself.
 
-Whether a class is made or refused, no more than 500 seeds are tried for an intermediate or an expert
-with a kept puzzle within six places, and that limit is never the reason to give up on anyone else.
+Whether a class is made or refused, the search for an intermediate or an expert with a kept puzzle
+within six places tries at most 500 seeds. No other search is stopped by that limit.
 
 The proofs start after the command line and the names file have been read. They stop at each puzzle's
 measurements and answers, and don't reach the pages or the marking list. They compare only straight

@@ -18,7 +18,7 @@ pub fn save(path: Path, sheets: Str, keys: Str) {
   var has_changed = false
   with_draft(folder, sheets_name, sheets, new_sheets => {
     with_draft(folder, keys_name, keys, new_keys => {
-      // Renaming them first means that a disk too full for any rename keeps the old pair.
+      // A plain removal would succeed on a disk that's too full for any rename, and lose the pair.
       if folder.exists(sheets_name) {
         folder.rename(sheets_name, old_sheets_name, durable: false)
         has_changed = true
