@@ -47,6 +47,10 @@ The two files are never from different runs. If a run fails or is killed as it r
 sheets.html may be missing. If a failure has changed either file, its message says so. Run the command
 again to get both. Runs that save to one folder at once take turns, and the last one's pages stay.
 
+A class isn't saved to a disk that has no locks, as a few network drives don't. Any old pages stay, and
+the message is `gecko: "FOLDER": the disk or system doesn't support that`. Save the class somewhere
+else, and copy both files to that disk.
+
 The exit code is 2 for a wrong command line, a bad line in the file, too few or too many pupils, a
 class that runs out of seeds, or kept puzzles that can't be fitted in. It's 1 if the names can't be
 read, the pages can't be written or the list can't be printed.
