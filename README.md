@@ -6,6 +6,7 @@ cricket on another, and the best route only appears when the right faces are unf
 Each puzzle has two A4 pages, in SVG. The **sheet** shows the measured tank, asks two questions and
 has squared paper. The **key** gives the answers, draws the winner in perspective, and compares four
 unfoldings with their working, usually ending with a line that leaves the glass and doesn't count.
+The part of that line that's off the glass is red, and it can be as small as a dot.
 
 ## Running it
 
