@@ -6,6 +6,32 @@ import ./reader { between, numbers }
 
 fn with_tool(scene: fn()) { scenarios.run(main, autostart: false, scene) }
 
+// This is for a test that starts the run itself, and has written names.txt.
+fn class_command(options: Str) -> Text { "class --names names.txt {options}" }
+
+fn run_class(names: Str, options: Str = "") -> CommandResult {
+  write_file("names.txt", names)
+  run_command(class_command(options))
+}
+
+// Returns the result of a run that prints a marking list with these lines.
+fn listing(lines: [Text]) -> CommandResult {
+  heading = "Place\tName\tLevel\tPuzzle\tQuestion 1\tQuestion 2\tRoute"
+  CommandResult { stdout: "{heading}\n{lines.join("\n")}\n" }
+}
+
+// A class's two files. One that's missing is none.
+data Pages { sheets: Text?, keys: Text? }
+
+const no_pages = Pages { sheets: none, keys: none }
+
+fn pages_in(folder: Str) -> Pages {
+  Pages { sheets: read_file("{folder}/sheets.html"), keys: read_file("{folder}/keys.html") }
+}
+
+// These names have all that a spreadsheet may add.
+const pasted_names = "\u{feff}Zoë O'Neil\texpert\r\n\r\n  Tom & <Jo> \t\r\n \t \r\nMaria-Magdalena Wojciechowska-Núñez Lowe\t beginner \r\nNg, Kim\r\n"
+
 test "a page is printed, or else saved" with scenarios {
   with_tool(() => {
     printed = run_command("sheet --level intermediate --seed 5")
@@ -78,16 +104,6 @@ test "the key answers both of the sheet's questions, in the tank that it describ
   })
 }
 
-fn run_class(names: Str, options: Str = "") -> CommandResult {
-  write_file("names.txt", names)
-  run_command("class --names names.txt {options}")
-}
-
-fn listing(lines: [Text]) -> CommandResult {
-  heading = "Place\tName\tLevel\tPuzzle\tQuestion 1\tQuestion 2\tRoute"
-  CommandResult { stdout: "{heading}\n{lines.join("\n")}\n" }
-}
-
 test "a class's marking list is printed, from the first beginner's puzzle on" with scenarios {
   with_tool(() => {
     expect run_class("Ada\nBen\nCleo\nDev\nEli\nFay\nGus\nHana\nIvo\n") == listing([
@@ -113,8 +129,6 @@ test "a class takes a level and a first seed, and two pupils may share a name" w
     ])
   })
 }
-
-const pasted_names = "\u{feff}Zoë O'Neil\texpert\r\n\r\n  Tom & <Jo> \t\r\n \t \r\nMaria-Magdalena Wojciechowska-Núñez Lowe\t beginner \r\nNg, Kim\r\n"
 
 test "a class may be pasted from a spreadsheet, with pupils at their own levels" with scenarios {
   with_tool(() => {
@@ -235,7 +249,7 @@ test "a class that can't be made exits with 2, says why and writes nothing" with
   with_tool(() => {
     ran = run_class(names, "--out set {options}")
     expect ran == CommandResult { exit_code: 2, stderr: "gecko: {reason}\n" }
-    expect read_file("set/sheets.html") is none and read_file("set/keys.html") is none
+    expect pages_in("set") == no_pages
   })
 }
 
@@ -263,7 +277,7 @@ test "a class is refused if the kept puzzles leave a beginner none" with scenari
       stderr: "gecko: every puzzle for the pupil in place 7 is too close to a neighbor's\n",
     }
 
-    expect read_file("set/sheets.html") is none and read_file("set/keys.html") is none
+    expect pages_in("set") == no_pages
   })
 }
 
@@ -330,8 +344,6 @@ test "names that can't be read as UTF-8 exit with 1" with scenarios {
   })
 }
 
-fn saved(path: Str) -> Text { read_file(path) else panic("{path} wasn't saved") }
-
 // Returns what's inside each element of this kind.
 fn contents(html: Str, tag: Str) -> List<Text> {
   html.split_text("<{tag}>")[1..].map(rest => Text(rest.cut_text("</{tag}>").0))
@@ -368,8 +380,9 @@ test "each pupil's sheet, key and line are those of the puzzle that the list nam
     ran = run_class(names, "{options} --out year/set")
     expect ran == run_class(names, options)
     rows = ran.stdout.lines()[1..].map(line => line.split('\t').map(cell => Text(cell)))
-    (sheets, keys) =
-      (pictures(saved("year/set/sheets.html")), pictures(saved("year/set/keys.html")))
+    pages = pages_in("year/set")
+    sheets = pictures(pages.sheets else panic("the sheets are saved"))
+    keys = pictures(pages.keys else panic("the keys are saved"))
     expect rows.size >= 4 and sheets.size == rows.size and keys.size == rows.size
 
     for i, row in rows {
@@ -387,14 +400,14 @@ test "each pupil's sheet, key and line are those of the puzzle that the list nam
 test "the keys begin with the marking list, and the sheets have no answers" with scenarios {
   with_tool(() => {
     printed = run_class(pasted_names, "--out set").stdout.lines()
-    rows = contents(between(saved("set/keys.html"), "<body>", "<svg "), "tr")
+    Pages { sheets: some(sheets), keys: some(keys) } = pages_in("set") else panic("both are saved")
+    rows = contents(between(keys, "<body>", "<svg "), "tr")
     expect rows.size == printed.size
     for i, row in rows {
       cells = contents(row, if i == 0 { "th" } else { "td" })
       expect cells.map(cell => unescaped(cell)).join("\t") == printed[i]
     }
 
-    sheets = saved("set/sheets.html")
     expect between(sheets, "<body>", "<svg ").is_blank() and not sheets.contains("√")
   })
 }
@@ -404,9 +417,9 @@ test "a class's pages replace the old ones, and leave other files alone" with sc
     expect run_class("Ada\nBen\n", "--out set").exit_code == 0
     write_file("set/notes.txt", "mine")
     expect run_class("Cleo\n", "--out set") == run_class("Cleo\n", "--out fresh")
-    expect saved("set/sheets.html") == saved("fresh/sheets.html")
-    expect saved("set/keys.html") == saved("fresh/keys.html")
-    expect saved("set/notes.txt") == "mine"
+    expect pages_in("fresh") is Pages { sheets: some(_), keys: some(_) }
+    expect pages_in("set") == pages_in("fresh")
+    expect read_file("set/notes.txt") == "mine"
   })
 }
 
@@ -420,35 +433,32 @@ test "a folder that can't be made exits with 1, and prints no list" with scenari
 test "a disk with room for the sheets but not the keys keeps the old pair" with scenarios {
   with_tool(() => {
     expect run_class("Ada\n", "--out set").exit_code == 0
-    (sheets, keys) = (saved("set/sheets.html"), saved("set/keys.html"))
+    before = pages_in("set")
+    Pages { sheets: some(sheets), keys: some(_) } = before else panic("both are saved")
     scenarios.main_host().edit_disk((edit disk) => { disk.free_bytes = sheets.size + 4096 })
     ran = run_class("Ben\n", "--seed 2 --out set")
     expect ran.exit_code == 1 and ran.stdout == "" and ran.stderr.contains("keys.html")
-    expect saved("set/sheets.html") == sheets and saved("set/keys.html") == keys
+    expect pages_in("set") == before
   })
 }
 
 const page_files: List<Text> = ["sheets.html", "keys.html"]
 
-fn pages_in(folder: Str) -> List<Text?> { page_files.map(name => read_file("{folder}/{name}")) }
-
-fn names_in(folder: Path) -> List<Text> {
+fn files_in(folder: Path) -> List<Text> {
   scenarios.main_host().run_function(() => io.list_names(folder) catch e { panic("{e}") })
 }
 
-fn save_command(seed: Int, folder: Str) -> Text { "class --names names.txt -s {seed} -o {folder}" }
-
 // Returns the pages that this seed gives Ada, from a run that nothing disturbs.
-fn pages_of(seed: Int) -> List<Text?> {
-  write_file("names.txt", "Ada\n")
-  expect run_command(save_command(seed, "seed{seed}")).exit_code == 0
+fn pages_of(seed: Int) -> Pages {
+  expect run_class("Ada\n", "-s {seed} -o seed{seed}").exit_code == 0
   pages_in("seed{seed}")
 }
 
 // Returns true if each file in set/ is missing, or else is the whole of that run's.
-fn is_all_from(run: [Text?]) -> Bool {
+fn is_all_from(run: Pages) -> Bool {
   found = pages_in("set")
-  [0, 1].all(i => found[i] is none or found[i] == run[i])
+  (found.sheets is none or found.sheets == run.sheets)
+    and (found.keys is none or found.keys == run.keys)
 }
 
 const changed_notice = "the pages in the folder have changed, so run the command again"
@@ -461,7 +471,7 @@ test "however a run stops, the folder has one run's pages, and a failure says if
   missing: List<Text> = each([], ["sheets.html"], ["keys.html"], page_files)
   with_tool(() => {
     (earlier, later) = (pages_of(100), pages_of(200))
-    expect run_command(save_command(100, "set")).exit_code == 0
+    expect run_class("Ada\n", "-s 100 -o set").exit_code == 0
     scenarios.main_host().run_function(() => {
       for name in missing {
         io.remove("set/{name}") catch e { panic("{e}") }
@@ -470,17 +480,17 @@ test "however a run stops, the folder has one run's pages, and a failure says if
 
     // `simulate` may add a power cut once the run has ended, which its message can't foresee.
     before = pages_in("set")
-    (ran, at_exit) = simulate(() => (run_command(save_command(200, "set")), pages_in("set")))
+    (ran, at_exit) = simulate(() => (run_command(class_command("-s 200 -o set")), pages_in("set")))
     after = pages_in("set")
     expect is_all_from(earlier) or is_all_from(later)
-    if missing.is_empty() { expect after != [none, none] }
+    if missing.is_empty() { expect after != no_pages }
     if ran.exit_code == 0 { expect after == later }
     if ran.exit_code == 1 {
       expect ran.stdout == "" and ran.stderr.contains(changed_notice) == (at_exit != before)
     }
 
-    expect run_command(save_command(200, "set")).exit_code == 0
-    expect pages_in("set") == later and names_in("set") == page_files.sorted()
+    expect run_class("Ada\n", "-s 200 -o set").exit_code == 0
+    expect pages_in("set") == later and files_in("set") == page_files.sorted()
   })
 }
 
@@ -488,10 +498,10 @@ test "a list that can't be printed says that the pages have changed, if they hav
   options = each("", "--out set")
   with_tool(() => {
     write_file("names.txt", "Ada\n")
-    run = scenarios.start_command("class --names names.txt {options}", has_piped_output: true)
+    run = scenarios.start_command(class_command(options), has_piped_output: true)
     run.close_output()
     expect run.wait_for_exit(1m) == 1
-    expect run.stderr().contains(changed_notice) == (pages_in("set") != [none, none])
+    expect run.stderr().contains(changed_notice) == (pages_in("set") != no_pages)
   })
 }
 
@@ -512,10 +522,10 @@ test "a read-only file or a link in either place leaves the folder as it was" wi
       }
     })
 
-    before = (pages_in("set"), names_in("set"))
+    before = (pages_in("set"), files_in("set"))
     ran = run_class("Ben\n", "--out set")
     expect ran.exit_code == 1 and ran.stderr.contains(name) and not ran.stderr.contains("changed")
-    expect (pages_in("set"), names_in("set")) == before
+    expect (pages_in("set"), files_in("set")) == before
   })
 }
 
@@ -524,8 +534,11 @@ test "two runs at once leave the folder as if one had run after the other" with 
   has_old_pair = each(false, true)
   with_tool(() => {
     write_file("names.txt", "Ada\nBen\n")
-    if has_old_pair { expect run_command(save_command(1, "set")).exit_code == 0 }
-    scenarios.check_concurrent(save_command(100, "set"), save_command(200, "set"))
+    if has_old_pair {
+      expect run_command(class_command("-s 1 -o set")).exit_code == 0
+    }
+
+    scenarios.check_concurrent(class_command("-s 100 -o set"), class_command("-s 200 -o set"))
   })
 }
 
@@ -536,20 +549,20 @@ test "runs that overlap in any way leave one's pages, and a killed one holds up 
   with_tool(() => {
     runs = seeds.map(seed => pages_of(seed))
     exit_codes = simulate(only: [:slow, :process_crash], () => {
-      started = seeds.map(seed => scenarios.start_command(save_command(seed, "set")))
+      started = seeds.map(seed => scenarios.start_command(class_command("-s {seed} -o set")))
       started.map(process => process.wait_for_exit(1h))
     })
 
     expect runs.any(run => is_all_from(run))
     if scenarios.current_failure() is none {
       expect exit_codes == [0, 0, 0] and runs.has(pages_in("set"))
-      expect names_in("set") == page_files.sorted()
+      expect files_in("set") == page_files.sorted()
     } else {
       expect exit_codes.all(code => code == 0 or code == 137)  // 137 is a run that was killed.
     }
 
-    expect run_command(save_command(100, "set")).exit_code == 0
-    expect pages_in("set") == runs[0] and names_in("set") == page_files.sorted()
+    expect run_class("Ada\n", "-s 100 -o set").exit_code == 0
+    expect pages_in("set") == runs[0] and files_in("set") == page_files.sorted()
   })
 }
 
