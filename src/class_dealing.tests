@@ -1,6 +1,6 @@
 // Runs `class` to see which puzzle each pupil gets, and which classes are refused.
-import server/scenarios { CommandResult }
-import ./main { listing, no_pages, pages_in, pasted_names, run_class, with_tool }
+import server/scenarios
+import ./main { expect_refusal, listing, pages_in, pasted_names, run_class, with_tool }
 
 // ---- A first lesson
 
@@ -28,6 +28,11 @@ test "a class takes a level and a first seed, and two pupils may share a name" w
       "3\tLee\tintermediate\t59\t√2353 ≈ 48.51 cm\t√2245 ≈ 47.38 cm\tleft → back → lid → front",
     ])
   })
+}
+
+test "a class is refused if it runs out of seeds" with scenarios {
+  reason = "the pupil in place 2 would need a seed above the largest"
+  with_tool(() => expect_refusal("Ada\nBen\n", reason, "--seed 9223372036854775807"))
 }
 
 // ---- A later lesson, where some pupils keep their puzzles
@@ -106,6 +111,19 @@ test "the smallest and largest seeds may be kept, and use up none" with scenario
   })
 }
 
+test "a class is refused if two neighbors keep puzzles that clash" with scenarios {
+  (names, options, places) = each(
+    ("Ada\t\t2\n\nBen\nCleo\t\t27\n", "", "1 and 3"),
+    (
+      "Ada\nBen\tbeginner\t2\nCleo\nDev\nFay\nGus\nHana\nIvo\tbeginner\t27\n",
+      "--seed 200",
+      "2 and 8",
+    ),
+  )
+  reason = "the pupils in places {places} keep puzzles with answers less than 1 cm apart"
+  with_tool(() => expect_refusal(names, reason, options))
+}
+
 // ---- A pupil between twelve kept puzzles
 
 // Between them, the twelve puzzles around Gus clash with all of a beginner's.
@@ -127,12 +145,7 @@ const hemmed_in = """
 
 test "a class is refused if the kept puzzles leave a beginner none" with scenarios {
   with_tool(() => {
-    expect run_class(hemmed_in, "--out set") == CommandResult {
-      exit_code: 2,
-      stderr: "gecko: every puzzle for the pupil in place 7 is too close to a neighbor's\n",
-    }
-
-    expect pages_in("set") == no_pages
+    expect_refusal(hemmed_in, "every puzzle for the pupil in place 7 is too close to a neighbor's")
   })
 }
 

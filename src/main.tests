@@ -1,4 +1,6 @@
-// These tests run the real main on a simulated machine.
+// These tests run the real main on a simulated machine. Those of `class` share the helpers here,
+// and are in a file for each subject: class_names, class_warnings, class_dealing, class_pages and
+// class_saving.
 import server/scenarios { CommandResult, read_file, run_command, write_file }
 import ./model
 import ./reader { numbers }
@@ -28,8 +30,58 @@ pub fn pages_in(folder: Str) -> Pages {
   Pages { sheets: read_file("{folder}/sheets.html"), keys: read_file("{folder}/keys.html") }
 }
 
+// Checks that the class exits with 2, gives just this reason and writes no pages.
+pub fn expect_refusal(names: Str, reason: Str, options: Str = "") {
+  ran = run_class(names, "--out set {options}")
+  expect ran == CommandResult { exit_code: 2, stderr: "gecko: {reason}\n" }
+  expect pages_in("set") == no_pages
+}
+
 // These names have all that a spreadsheet may add.
 pub const pasted_names = "\u{feff}Zoë O'Neil\texpert\r\n\r\n  Tom & <Jo> \t\r\n \t \r\nMaria-Magdalena Wojciechowska-Núñez Lowe\t beginner \r\nNg, Kim\r\n"
+
+// ---- The command line
+
+test "a wrong command line exits with 2, and prints no page" with scenarios {
+  arguments =
+    each("", "poster", "sheet --level easy", "sheet --seed 1.5", "sheet -s 9223372036854775808")
+  with_tool(() => {
+    ran = run_command(arguments)
+    expect ran.exit_code == 2 and ran.stdout == "" and ran.stderr != ""
+  })
+}
+
+test "a class needs --names, and a sheet or a key refuses it" with scenarios {
+  arguments = each("class", "class names.txt", "sheet --names names.txt", "key --names names.txt")
+  with_tool(() => {
+    write_file("names.txt", "Ada\n")
+    ran = run_command(arguments)
+    expect ran.exit_code == 2 and ran.stdout == "" and ran.stderr != ""
+  })
+}
+
+test "the help describes the column for a puzzle to keep" with scenarios {
+  with_tool(() => {
+    expect run_command("class --help").stdout.contains("the number of a puzzle to keep")
+  })
+}
+
+test "the help for a class says how to get new puzzles" with scenarios {
+  with_tool(() => {
+    help = run_command("class --help").stdout.words().list().join(" ")
+    expect help.contains(
+      "For new puzzles, --seed has to be above every number dealt in earlier lessons"
+    )
+  })
+}
+
+// ---- A single page
+
+test "the first beginner's puzzle is the default" with scenarios {
+  with_tool(() => {
+    expect run_command("sheet") == run_command("sheet --level beginner --seed 1")
+  })
+}
 
 test "a page is printed, or else saved" with scenarios {
   with_tool(() => {
@@ -46,21 +98,6 @@ test "a saved page replaces a longer file that's already there" with scenarios {
     write_file("page.svg", "old ".repeat(50_000))
     expect run_command("key -o page.svg") == CommandResult {}
     expect read_file("page.svg") == run_command("key").stdout
-  })
-}
-
-test "the first beginner's puzzle is the default" with scenarios {
-  with_tool(() => {
-    expect run_command("sheet") == run_command("sheet --level beginner --seed 1")
-  })
-}
-
-test "a wrong command line exits with 2, and prints no page" with scenarios {
-  arguments =
-    each("", "poster", "sheet --level easy", "sheet --seed 1.5", "sheet -s 9223372036854775808")
-  with_tool(() => {
-    ran = run_command(arguments)
-    expect ran.exit_code == 2 and ran.stdout == "" and ran.stderr != ""
   })
 }
 
@@ -100,104 +137,5 @@ test "the key answers both of the sheet's questions, in the tank that it describ
       answer = key.lines_under(key.label("The shortest walk"))[0]
       expect answer == "√{second} = {second.isqrt()} cm" and second.isqrt().pow(2) == second
     }
-  })
-}
-
-test "a class may be pasted from a spreadsheet, with pupils at their own levels" with scenarios {
-  with_tool(() => {
-    expect run_class(pasted_names, "-l intermediate -s 2 -o set") == listing([
-      "1\tZoë O'Neil\texpert\t2\t√6890 ≈ 83.01 cm\t√6370 ≈ 79.81 cm\tfront → floor → left → lid → back",
-      "2\tTom & <Jo>\tintermediate\t3\t√2180 ≈ 46.69 cm\t√1882 ≈ 43.38 cm\tfront → floor → right → back",
-      "3\tMaria-Magdalena Wojciechowska-Núñez Lowe\tbeginner\t4\t√964 ≈ 31.05 cm\t√900 = 30 cm\tback → floor → right",
-      "4\tNg, Kim\tintermediate\t5\t√3418 ≈ 58.46 cm\t√3204 ≈ 56.60 cm\tright → lid → back → left",
-    ])
-  })
-}
-
-test "a number may follow an empty level, have spaces and zeros, or be left out" with scenarios {
-  set_time_limit(120s)
-  names = "Sam\t\t 057 \r\nLee\t\t\r\nKim\texpert\t-3\r\nJo\tbeginner\t \r\n"
-  with_tool(() => {
-    expect run_class(names, "--level intermediate --seed 55") == listing([
-      "1\tSam\tintermediate\t57\t√3856 ≈ 62.10 cm\t√3362 ≈ 57.98 cm\tfront → floor → left → back",
-      "2\tLee\tintermediate\t55\t√2960 ≈ 54.41 cm\t√2690 ≈ 51.87 cm\tright → back → lid → left",
-      "3\tKim\texpert\t-3\t√6290 ≈ 79.31 cm\t√5860 ≈ 76.55 cm\tfront → right → lid → left → back",
-      "4\tJo\tbeginner\t56\t√842 ≈ 29.02 cm\t√676 = 26 cm\tfront → floor → left",
-    ])
-  })
-}
-
-test "the help describes the column for a puzzle to keep" with scenarios {
-  with_tool(() => {
-    expect run_command("class --help").stdout.contains("the number of a puzzle to keep")
-  })
-}
-
-test "a class that can't be made exits with 2, says why and writes nothing" with scenarios {
-  bad_number =
-    "the puzzle number has to be a whole number from -9223372036854775808 to 9223372036854775807"
-  (names, options, reason): (Text, Text, Text) = each(
-    (
-      "Ada\n\nBen\thard\nCleo\n",
-      "",
-      "line 3: the level has to be one of beginner, intermediate, expert",
-    ),
-    (
-      "Ada\nMaria-Magdalena Wojciechowska-Núñez Lowes\n",
-      "",
-      "line 2: the name has more than 40 characters",
-    ),
-    ("\n", "", "there are no pupils"),
-    (List.filled_by(61, i => "Pupil {i + 1}\n").join(""), "", "there are more than 60 pupils"),
-    (
-      "Ada\nBen\n",
-      "--seed 9223372036854775807",
-      "the pupil in place 2 would need a seed above the largest",
-    ),
-    ("Ada\tbeginner\t7\n\nBen\tbeginner\t2.0\n", "", "line 3: {bad_number}"),
-    ("Ada\nBen\t\t9223372036854775808\n", "", "line 2: {bad_number}"),
-    ("Ada\tbeginner\t7\t\nBen\n", "", "line 1: there's a third tab"),
-    (
-      "Ada\t\t2\n\nBen\nCleo\t\t27\n",
-      "",
-      "the pupils in places 1 and 3 keep puzzles with answers less than 1 cm apart",
-    ),
-    (
-      "Ada\nBen\tbeginner\t2\nCleo\nDev\nFay\nGus\nHana\nIvo\tbeginner\t27\n",
-      "--seed 200",
-      "the pupils in places 2 and 8 keep puzzles with answers less than 1 cm apart",
-    ),
-  )
-  with_tool(() => {
-    ran = run_class(names, "--out set {options}")
-    expect ran == CommandResult { exit_code: 2, stderr: "gecko: {reason}\n" }
-    expect pages_in("set") == no_pages
-  })
-}
-
-test "a class needs --names, and a sheet or a key refuses it" with scenarios {
-  arguments = each("class", "class names.txt", "sheet --names names.txt", "key --names names.txt")
-  with_tool(() => {
-    write_file("names.txt", "Ada\n")
-    ran = run_command(arguments)
-    expect ran.exit_code == 2 and ran.stdout == "" and ran.stderr != ""
-  })
-}
-
-test "names that can't be read as UTF-8 exit with 1" with scenarios {
-  file = each("missing.txt", "latin1.txt")
-  with_tool(() => {
-    write_file("latin1.txt", ['Z', 'o', 0xeb])
-    ran = run_command("class --names {file}")
-    expect ran.exit_code == 1 and ran.stdout == "" and ran.stderr.contains(file)
-  })
-}
-
-test "the help for a class says how to get new puzzles" with scenarios {
-  with_tool(() => {
-    help = run_command("class --help").stdout.words().list().join(" ")
-    expect help.contains(
-      "For new puzzles, --seed has to be above every number dealt in earlier lessons"
-    )
   })
 }
