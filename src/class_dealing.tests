@@ -99,6 +99,36 @@ test "a pupil in the first place may keep a puzzle, and the search starts at the
   })
 }
 
+test "a pupil skips the seeds that clash with puzzles kept in the six places ahead" with scenarios {
+  names = "Ada\nBen\tbeginner\t2\nCleo\nDev\nEli\nFay\nGus\tbeginner\t1\nHana\nIvo\tbeginner\t27\n"
+  with_tool(() => {
+    expect run_class(names) == listing([
+      "1\tAda\tbeginner\t3\t√1557 ≈ 39.46 cm\t√1225 = 35 cm\tright → lid → front",
+      "2\tBen\tbeginner\t2\t√530 ≈ 23.02 cm\t√400 = 20 cm\tleft → lid → back",
+      "3\tCleo\tbeginner\t4\t√964 ≈ 31.05 cm\t√900 = 30 cm\tback → floor → right",
+      "4\tDev\tbeginner\t8\t√1033 ≈ 32.14 cm\t√841 = 29 cm\tback → lid → left",
+      "5\tEli\tbeginner\t9\t√1972 ≈ 44.41 cm\t√1600 = 40 cm\tback → lid → right",
+      "6\tFay\tbeginner\t20\t√361 = 19 cm\t√289 = 17 cm\tleft → lid → front",
+      "7\tGus\tbeginner\t1\t√745 ≈ 27.29 cm\t√625 = 25 cm\tright → lid → back",
+      "8\tHana\tbeginner\t36\t√1681 = 41 cm\t√1225 = 35 cm\tfront → lid → left",
+      "9\tIvo\tbeginner\t27\t√530 ≈ 23.02 cm\t√400 = 20 cm\tfront → lid → right",
+    ])
+  })
+}
+
+test "seeds rise through zero, past one that's kept, at each pupil's own level" with scenarios {
+  names = "Ada\nBen\tbeginner\nCleo\nDev\tbeginner\t-1\nEli\n"
+  with_tool(() => {
+    expect run_class(names, "-l intermediate --seed=-2") == listing([
+      "1\tAda\tintermediate\t-2\t√3677 ≈ 60.64 cm\t√3485 ≈ 59.03 cm\tfront → lid → right → back",
+      "2\tBen\tbeginner\t0\t√745 ≈ 27.29 cm\t√625 = 25 cm\tfront → floor → left",
+      "3\tCleo\tintermediate\t1\t√3016 ≈ 54.92 cm\t√2900 ≈ 53.85 cm\tfront → left → floor → back",
+      "4\tDev\tbeginner\t-1\t√442 ≈ 21.02 cm\t√400 = 20 cm\tfront → floor → right",
+      "5\tEli\tintermediate\t2\t√5860 ≈ 76.55 cm\t√5608 ≈ 74.89 cm\tfront → right → floor → back",
+    ])
+  })
+}
+
 test "the smallest and largest seeds may be kept, and use up none" with scenarios {
   set_time_limit(120s)
   names = "Ada\tintermediate\t9223372036854775807\nBen\nCleo\texpert\t-9223372036854775808\n"
@@ -140,7 +170,7 @@ const hemmed_in = """
   Jo\tintermediate\t94
   Kim\t\t19
   Lee\t\t45
-  Max\tintermediate\t221
+  Max\tintermediate\t221\n
   """
 
 test "a class is refused if the kept puzzles leave a beginner none" with scenarios {

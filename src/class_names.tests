@@ -39,6 +39,7 @@ test "a bad names file exits with 2, says why and writes nothing" with scenarios
       "line 2: the name has more than 40 characters",
     ),
     ("\n", "there are no pupils"),
+    ("\u{feff}\r\n \t \n\t\t\t\n", "there are no pupils"),
     (List.filled_by(61, i => "Pupil {i + 1}\n").join(""), "there are more than 60 pupils"),
     ("Ada\tbeginner\t7\n\nBen\tbeginner\t2.0\n", "line 3: {bad_number}"),
     ("Ada\nBen\t\t9223372036854775808\n", "line 2: {bad_number}"),

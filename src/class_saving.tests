@@ -3,15 +3,13 @@
 import file_details
 import io
 import server/scenarios { CommandResult, read_file, run_command, write_file }
-import ./main { Pages, class_command, no_pages, pages_in, run_class, with_tool }
+import ./main { Pages, class_command, files_in, pages_in, run_class, with_tool }
 
 const page_files: List<Text> = ["sheets.html", "keys.html"]
 
-const changed_notice = "the pages in the folder have changed, so run the command again"
+const no_pages = Pages { sheets: none, keys: none }
 
-fn files_in(folder: Path) -> List<Text> {
-  scenarios.main_host().run_function(() => io.list_names(folder) catch e { panic("{e}") })
-}
+const changed_notice = "the pages in the folder have changed, so run the command again"
 
 // Returns the pages that this seed gives Ada, from a run that nothing disturbs.
 fn pages_of(seed: Int) -> Pages {

@@ -1,6 +1,6 @@
 // Runs `class` to see which lines get a warning that they've lost their tabs.
 import server/scenarios { CommandResult }
-import ./main { listing, run_class, with_tool }
+import ./main { expect_refusal, listing, run_class, with_tool }
 import ./puzzle { Level }
 
 fn warnings(line_numbers: [Int]) -> Text {
@@ -61,6 +61,11 @@ test "names that only come close get no warning" with scenarios {
       "6\tCleo        3\tbeginner\t9\t√1972 ≈ 44.41 cm\t√1600 = 40 cm\tback → lid → right",
     ])
   })
+}
+
+test "a file with a bad line gets its error, and no warning" with scenarios {
+  names = "Ada expert 2\n\nBe\u{7}n\nCleo\thard\n"
+  with_tool(() => expect_refusal(names, "line 3: the name has a control character"))
 }
 
 // A pupil's columns, and how many spaces an editor makes of each tab between them.

@@ -24,17 +24,21 @@ pub fn listing(lines: [Text]) -> CommandResult {
 // A class's two files. One that's missing is none.
 pub data Pages { sheets: Text?, keys: Text? }
 
-pub const no_pages = Pages { sheets: none, keys: none }
-
 pub fn pages_in(folder: Str) -> Pages {
   Pages { sheets: read_file("{folder}/sheets.html"), keys: read_file("{folder}/keys.html") }
 }
 
-// Checks that the class exits with 2, gives just this reason and writes no pages.
+pub fn files_in(folder: Path) -> List<Text> {
+  scenarios.main_host().run_function(() => io.list_names(folder) catch e { panic("{e}") })
+}
+
+// Checks that the class exits with 2, gives just this reason and writes nothing.
 pub fn expect_refusal(names: Str, reason: Str, options: Str = "") {
-  ran = run_class(names, "--out set {options}")
+  write_file("names.txt", names)
+  before = files_in(".")
+  ran = run_command(class_command("--out set {options}"))
   expect ran == CommandResult { exit_code: 2, stderr: "gecko: {reason}\n" }
-  expect pages_in("set") == no_pages
+  expect files_in(".") == before
 }
 
 // These names have all that a spreadsheet may add.
@@ -55,8 +59,11 @@ test "a class needs --names, and a sheet or a key refuses it" with scenarios {
   arguments = each("class", "class names.txt", "sheet --names names.txt", "key --names names.txt")
   with_tool(() => {
     write_file("names.txt", "Ada\n")
+    before = files_in(".")
     ran = run_command(arguments)
     expect ran.exit_code == 2 and ran.stdout == "" and ran.stderr != ""
+    if arguments != "class names.txt" { expect ran.stderr.contains("--names") }
+    expect files_in(".") == before
   })
 }
 
@@ -93,6 +100,13 @@ test "a page is printed, or else saved" with scenarios {
   })
 }
 
+test "a saved key is just what would have been printed" with scenarios {
+  with_tool(() => {
+    expect run_command("key --level expert --seed 2 --out key.svg") == CommandResult {}
+    expect read_file("key.svg") == run_command("key --level expert --seed 2").stdout
+  })
+}
+
 test "a saved page replaces a longer file that's already there" with scenarios {
   with_tool(() => {
     write_file("page.svg", "old ".repeat(50_000))
@@ -101,12 +115,14 @@ test "a saved page replaces a longer file that's already there" with scenarios {
   })
 }
 
-test "a page that can't be saved exits with 1" with scenarios {
+test "a page that can't be saved exits with 1, and writes nothing" with scenarios {
+  (command, path) = each(("sheet -o", "missing/page.svg"), ("key --out", "missing/key.svg"))
   with_tool(() => {
-    expect run_command("sheet -o missing/page.svg") == CommandResult {
-      exit_code: 1,
-      stderr: "gecko: \"missing/page.svg\": no such file or folder\n",
-    }
+    before = files_in(".")
+    expect run_command("{command} {path}")
+      == CommandResult { exit_code: 1, stderr: "gecko: \"{path}\": no such file or folder\n" }
+
+    expect files_in(".") == before
   })
 }
 
