@@ -1,114 +1,95 @@
 import ./puzzle { Level }
 
-fn pupils_at(levels: [Level]) -> List<Pupil> { levels.map(level => Pupil { name: "Sam", level }) }
-
-fn seeds(levels: [Level], first_seed: Int) -> List<Int> {
-  deal(pupils_at(levels), first_seed).map(seat => seat.seed)
+// Returns a pupil at this level for each number. Those with none keep no puzzle.
+fn class_of(level: Level, numbers: [Int?]) -> List<Pupil> {
+  numbers.map(number => Pupil { name: "Sam", level, number })
 }
 
-// Floats are good enough here. The roots of small numbers are exact if they're whole, and otherwise
-// no two are within a millionth of being 1 apart.
-fn look_close(a: Int, b: Int) -> Bool { (F64(a).sqrt() - F64(b).sqrt()).abs() < 1.0 }
-
-// The ticket's rule, written plainly.
-fn model_seeds(levels: [Level], first_seed: Int) -> List<Int> {
-  var found = List<Int>(), answers = List<(Int, Int)>(), seed = first_seed
-  while found.size < levels.size {
-    made = puzzle.make(levels[found.size], seed)
-    (first, second) = (made.obvious.squared_length(), made.winner.squared_length())
-    if answers.last_items(6)
-        .all(((a, b)) => not look_close(a, first) and not look_close(b, second)) {
-      found.push(seed)
-      answers.push((first, second))
-    }
-
-    seed += 1
-  }
-
-  found
+fn seeds(pupils: [Pupil], first_seed: Int, most_tries: Int = 500) -> List<Int> {
+  deal(pupils, first_seed, most_tries).map(seat => seat.seed)
 }
 
-test "answers are close only if they're less than a whole centimeter apart" {
-  expect not are_close(29 * 29, 30 * 30) and are_close(29 * 29 + 1, 30 * 30)
-
-  // Every pair of answers up to 100 cm, as far as 2 cm apart.
-  for a in 1..=10_000 {
-    for b in a..=a + 404 {
-      expect are_close(a, b) == look_close(a, b) and are_close(b, a) == look_close(a, b)
-    }
-  }
-}
+// ---- Particular classes
 
 // Beginner 27 has the same answers as beginner 2, which is seven places before it.
 test "a seed is skipped if it clashes with one of the six pupils before, and no others" {
-  expect seeds(List.filled(9, Level.beginner), 1) == [1, 2, 3, 4, 8, 9, 20, 24, 27]
-}
-
-test "a class of beginners and intermediates gets the model's seeds" (
-  first: i32,
-  is_new: [Bool; 10],
-) {
-  set_time_limit(120s)
-  levels = is_new.map(new => if new { Level.beginner } else { :intermediate })
-  expect seeds(levels, first) == model_seeds(levels, first)
-}
-
-test "experts get the model's seeds too" {
-  set_time_limit(120s)
-  levels: List<Level> = [:expert, :intermediate, :expert, :expert, :beginner, :intermediate]
-  expect seeds(levels, -3) == model_seeds(levels, -3)
+  expect seeds(class_of(:beginner, List<Int?>.filled(9, none)), 1) == [1, 2, 3, 4, 8, 9, 20, 24, 27]
 }
 
 test "a class may use the largest seed, but none above it" {
   last = Int.max_value()
-  expect seeds([:beginner], last) == [last]
-  expect seeds([:beginner, :beginner], last) fails OutOfSeeds { place: 2 }
-  expect seeds([:beginner, :intermediate], last - 1) == [last - 1, last]
+  expect seeds(class_of(:beginner, [none]), last) == [last]
+  expect seeds(class_of(:beginner, [none, none]), last) fails OutOfSeeds { place: 2 }
+
+  mixed = class_of(:beginner, [none]) + class_of(:intermediate, [none])
+  expect seeds(mixed, last - 1) == [last - 1, last]
 
   // Ten seeds aren't enough for ten beginners, since some clash.
-  expect seeds(List.filled(10, Level.beginner), last - 9) fails OutOfSeeds { .. }
-}
-
-fn beginners(numbers: [Int?]) -> List<Pupil> {
-  numbers.map(number => Pupil { name: "Sam", level: :beginner, number })
-}
-
-fn beginners_seeds(numbers: [Int?], first_seed: Int) -> List<Int> {
-  deal(beginners(numbers), first_seed).map(seat => seat.seed)
+  expect seeds(class_of(:beginner, List<Int?>.filled(10, none)), last - 9) fails OutOfSeeds { .. }
 }
 
 test "a pupil with a number keeps that puzzle, and uses up no seed" {
-  expect beginners_seeds([20, none, 9, none], 1) == [20, 1, 9, 2]
+  expect seeds(class_of(:beginner, [20, none, 9, none]), 1) == [20, 1, 9, 2]
 
   last = Int.max_value()
-  expect beginners_seeds([1, none, 2], last) == [1, last, 2]
-  expect beginners_seeds([none, 2, none], last) fails OutOfSeeds { place: 3 }
+  expect seeds(class_of(:beginner, [1, none, 2]), last) == [1, last, 2]
+  expect seeds(class_of(:beginner, [none, 2, none]), last) fails OutOfSeeds { place: 3 }
 }
 
 test "a seed is skipped if it clashes with a puzzle kept up to six places before or after" {
-  expect beginners_seeds([1, none], 1) == [1, 2]
-  expect beginners_seeds([none, 1], 1) == [2, 1]
-  expect beginners_seeds([none, 3, 4, 8, 9, 20, 1], 1) == [2, 3, 4, 8, 9, 20, 1]
-  expect beginners_seeds([1, 3, 4, 8, 9, 20, none], 1) == [1, 3, 4, 8, 9, 20, 2]
-  expect beginners_seeds([none, 2, 3, 4, 8, 9, 20, 1], 1) == [1, 2, 3, 4, 8, 9, 20, 1]
-  expect beginners_seeds([1, 2, 3, 4, 8, 9, 20, none], 1) == [1, 2, 3, 4, 8, 9, 20, 1]
+  expect seeds(class_of(:beginner, [1, none]), 1) == [1, 2]
+  expect seeds(class_of(:beginner, [none, 1]), 1) == [2, 1]
+  expect seeds(class_of(:beginner, [none, 3, 4, 8, 9, 20, 1]), 1) == [2, 3, 4, 8, 9, 20, 1]
+  expect seeds(class_of(:beginner, [1, 3, 4, 8, 9, 20, none]), 1) == [1, 3, 4, 8, 9, 20, 2]
+  expect seeds(class_of(:beginner, [none, 2, 3, 4, 8, 9, 20, 1]), 1) == [1, 2, 3, 4, 8, 9, 20, 1]
+  expect seeds(class_of(:beginner, [1, 2, 3, 4, 8, 9, 20, none]), 1) == [1, 2, 3, 4, 8, 9, 20, 1]
 }
 
 test "two kept puzzles that clash are refused, unless they're over six places apart" {
-  expect beginners_seeds([7, 7], 1) fails KeptClash { earlier: 1, later: 2 }
+  expect seeds(class_of(:beginner, [7, 7]), 1) fails KeptClash { earlier: 1, later: 2 }
 
   between = List<Int?>.filled(5, none)
-  expect beginners_seeds([2] + between + [27], 1) fails KeptClash { earlier: 1, later: 7 }
-  expect beginners_seeds([2] + between + [none, 27], 1) == [2, 1, 3, 4, 8, 9, 20, 27]
+  expect seeds(class_of(:beginner, [2] + between + [27]), 1) fails KeptClash {
+    earlier: 1,
+    later: 7,
+  }
+
+  expect seeds(class_of(:beginner, [2] + between + [none, 27]), 1) == [2, 1, 3, 4, 8, 9, 20, 27]
 }
+
+// Intermediate 56 clashes with 55, and 57 doesn't.
+test "the limit counts the seed where a search starts, and the last one may still be dealt" {
+  expect seeds(class_of(:intermediate, [55, none]), 55, 3) == [55, 57]
+  expect seeds(class_of(:intermediate, [55, none]), 55, 2) fails GaveUp { place: 2, tries: 2 }
+  expect seeds(class_of(:intermediate, [none, 55]), 55, 2) fails GaveUp { place: 1, tries: 2 }
+
+  last = Int.max_value()
+  expect seeds(class_of(:intermediate, [last, none]), last, 1) fails GaveUp { place: 2, tries: 1 }
+  expect seeds(class_of(:intermediate, [last, none]), last, 2) fails OutOfSeeds { place: 2 }
+}
+
+test "a beginner's search has no limit, and nor has one with no kept puzzle near" {
+  expect seeds(class_of(:beginner, [1, none]), 1, 1) == [1, 2]
+  expect seeds(class_of(:intermediate, [none, none]), 55, 1) == [55, 57]
+}
+
+// ---- The model, which shares no logic with the code
+
+// Floats are good enough here. The roots of small numbers are exact if they're whole, and otherwise
+// no two are within a millionth of being 1 apart.
+fn look_close(a: Int, b: Int) -> Bool { (F64(a).sqrt() - F64(b).sqrt()).abs() < 1.0 }
 
 fn look_alike(a: Puzzle, b: Puzzle) -> Bool {
   look_close(a.obvious.squared_length(), b.obvious.squared_length())
     or look_close(a.winner.squared_length(), b.winner.squared_length())
 }
 
-// The rule with numbers, written plainly: the kept puzzles go down first, and then each gap is
-// filled to suit all that's near it. Returns none if two kept puzzles clash.
+fn fits_in(placed: Map<Int, Puzzle>, at: Int, made: Puzzle) -> Bool {
+  placed.all((other_at, other) => (other_at - at).abs() > 6 or not look_alike(other, made))
+}
+
+// Deals in the plainest way: the kept puzzles go down first, and then each gap is filled to suit
+// all that's near it. Returns none if two kept puzzles clash.
 fn model_class(pupils: [Pupil], first_seed: Int, most_tries: Int) -> List<Int>? {
   var found = pupils.map(pupil => pupil.number else 0), placed = Map<Int, Puzzle>()
   for at, pupil in pupils {
@@ -142,8 +123,31 @@ fn model_class(pupils: [Pupil], first_seed: Int, most_tries: Int) -> List<Int>? 
   found
 }
 
-fn fits_in(placed: Map<Int, Puzzle>, at: Int, made: Puzzle) -> Bool {
-  placed.all((other_at, other) => (other_at - at).abs() > 6 or not look_alike(other, made))
+test "answers are close only if they're less than a whole centimeter apart" {
+  expect not are_close(29 * 29, 30 * 30) and are_close(29 * 29 + 1, 30 * 30)
+
+  // Every pair of answers up to 100 cm, as far as 2 cm apart.
+  for a in 1..=10_000 {
+    for b in a..=a + 404 {
+      expect are_close(a, b) == look_close(a, b) and are_close(b, a) == look_close(a, b)
+    }
+  }
+}
+
+test "a class of beginners and intermediates gets the model's seeds" (
+  first: i32,
+  is_new: [Bool; 10],
+) {
+  set_time_limit(120s)
+  pupils = is_new.flat_map(new => class_of(if new { :beginner } else { :intermediate }, [none]))
+  expect seeds(pupils, first) == model_class(pupils, first, 500)
+}
+
+test "experts get the model's seeds too" {
+  set_time_limit(120s)
+  levels: List<Level> = [:expert, :intermediate, :expert, :expert, :beginner, :intermediate]
+  pupils = levels.flat_map(level => class_of(level, [none]))
+  expect seeds(pupils, -3) == model_class(pupils, -3, 500)
 }
 
 // The numbers are close to the first seed, so that the search often meets a kept puzzle.
@@ -171,30 +175,9 @@ test "a class where some keep their puzzles gets the model's seeds, or its refus
     }
 
     if modeled is some(expected) {
-      expect deal(pupils, first, most_tries).map(seat => seat.seed) == expected
+      expect seeds(pupils, first, most_tries) == expected
     } else {
       expect deal(pupils, first, most_tries) fails KeptClash { .. }
     }
   }
-}
-
-fn intermediates_seeds(numbers: [Int?], first_seed: Int, most_tries: Int) -> List<Int> {
-  pupils = numbers.map(number => Pupil { name: "Sam", level: :intermediate, number })
-  deal(pupils, first_seed, most_tries).map(seat => seat.seed)
-}
-
-// Intermediate 56 clashes with 55, and 57 doesn't.
-test "the limit counts the seed where a search starts, and the last one may still be dealt" {
-  expect intermediates_seeds([55, none], 55, 3) == [55, 57]
-  expect intermediates_seeds([55, none], 55, 2) fails GaveUp { place: 2, tries: 2 }
-  expect intermediates_seeds([none, 55], 55, 2) fails GaveUp { place: 1, tries: 2 }
-
-  last = Int.max_value()
-  expect intermediates_seeds([last, none], last, 1) fails GaveUp { place: 2, tries: 1 }
-  expect intermediates_seeds([last, none], last, 2) fails OutOfSeeds { place: 2 }
-}
-
-test "a beginner's search has no limit, and nor has one with no kept puzzle near" {
-  expect deal(beginners([1, none]), 1, 1).map(seat => seat.seed) == [1, 2]
-  expect intermediates_seeds([none, none], 55, 1) == [55, 57]
 }
