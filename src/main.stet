@@ -49,25 +49,9 @@ fn main() -> u8 {
   } catch e {
     return match e {
       io.Error(reason) => io.report(1, "gecko: {reason}")
-      saving.Unfinished { cause } => io.report(
-        1,
-        "gecko: {cause}; the pages in the folder have changed, so run the command again",
-      )
+      saving.Error(reason) => io.report(1, "gecko: {reason}")
       roster.Error(reason) => io.report(2, "gecko: {reason}")
-      seating.OutOfSeeds { place } =>
-        io.report(2, "gecko: the pupil in place {place} would need a seed above the largest")
-      seating.KeptClash { earlier, later } => io.report(
-        2,
-        "gecko: the pupils in places {earlier} and {later} keep puzzles with answers less than 1 cm apart",
-      )
-      seating.NoPuzzleLeft { place } => io.report(
-        2,
-        "gecko: every puzzle for the pupil in place {place} is too close to a neighbor's",
-      )
-      seating.GaveUp { place, tries } => io.report(
-        2,
-        "gecko: none of {tries} puzzles suits the pupil in place {place}, so try another --seed, or drop a neighbor's number",
-      )
+      seating.Error(reason) => io.report(2, "gecko: {reason}")
     }
   }
 
@@ -93,6 +77,8 @@ fn make_class(names: Path, level: Level, first_seed: Int, out: Path?) {
 
   io.write_stdout(marking.with_tabs(seats)) catch cause {
     if out is none { fail cause }
-    fail saving.Unfinished { cause }
+
+    // The pages are saved, but a bare failure would let the teacher think the old ones were there.
+    fail saving.Error.after_change(cause)
   }
 }

@@ -6,8 +6,17 @@ const sheets_name = "sheets.html"
 const keys_name = "keys.html"
 const old_sheets_name = ".sheets.html.removing~"
 
-// A failure that came after one of the two files had changed.
-pub data Unfinished { cause: io.Error }
+// A run failed after it had changed one or both of the files. Any earlier failure is an io.Error.
+pub type Error = | after_change(cause: io.Error)
+
+pub Error is Shown {
+  fn text(self) -> LogLine {
+    match self {
+      :after_change(cause) =>
+        "{cause}; the pages in the folder have changed, so run the command again"
+    }
+  }
+}
 
 // Two files can't be replaced in one step, so the old sheets go first, then the keys are replaced,
 // and the new sheets come last. Each step is durable before the next. It's the sheets that go
@@ -31,7 +40,7 @@ pub fn save(path: Path, sheets: Str, keys: Str) {
       new_sheets.commit()
     })
   }) catch cause {
-    if has_changed { fail Unfinished { cause } }
+    if has_changed { fail Error.after_change(cause) }
     fail cause
   }
 }

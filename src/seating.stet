@@ -14,17 +14,25 @@ pub type Seat {
 }
   claim @puzzle == puzzle.make(@puzzle.level, @seed)
 
-// The pupil in this place would need a seed above the largest.
-pub data OutOfSeeds { place: Int }
+// Why a class is refused.
+pub type Error =
+  | out_of_seeds(place: Int)
+  | kept_clash(earlier: Int, later: Int)  // the places of two neighbors
+  | no_puzzle_left(place: Int)
+  | gave_up(place: Int, tries: Int)  // a search reached its limit
 
-// The pupils in these two places are neighbors, and keep puzzles that clash.
-pub data KeptClash { earlier: Int, later: Int }
-
-// Every puzzle at the level of the pupil in this place clashes with a neighbor's.
-pub data NoPuzzleLeft { place: Int }
-
-// The search for the pupil in this place tried as many seeds as it may, and none fitted.
-pub data GaveUp { place: Int, tries: Int }
+pub Error is Shown {
+  fn text(self) -> LogLine {
+    match self {
+      :out_of_seeds(place) => "the pupil in place {place} would need a seed above the largest"
+      :kept_clash(earlier, later) =>
+        "the pupils in places {earlier} and {later} keep puzzles with answers less than 1 cm apart"
+      :no_puzzle_left(place) =>
+        "every puzzle for the pupil in place {place} is too close to a neighbor's"
+      :gave_up(place, tries) => "none of {tries} puzzles suits the pupil in place {place}, so try another --seed, or drop a neighbor's number"
+    }
+  }
+}
 
 type Tries = Int where it >= 1
 
@@ -113,7 +121,7 @@ pub fn deal(pupils: [Pupil], first_seed: Int, most_tries: Tries = 500) -> List<S
     if has_limit(pupils, place - 1) { limit == most_tries }
   }
 
-  claim if fails GaveUp { place, .. } { has_limit(pupils, place - 1) }
+  claim if fails Error.gave_up(place, _) { has_limit(pupils, place - 1) }
 
   kept = kept_seats(pupils)
   var seats = List<Seat>(), last_dealt: Int? = none
@@ -230,7 +238,7 @@ fn kept_seats(pupils: [Pupil]) -> List<Seat?> {
     (place, made) = (at + 1, puzzle.make(pupil.level, seed))
     for other in seats.last_items(neighbor_count) {
       if other is some(neighbor) and clash(neighbor.puzzle.answers(), made.answers()) {
-        fail KeptClash { earlier: neighbor.place, later: place }
+        fail Error.kept_clash(earlier: neighbor.place, later: place)
       }
     }
 
@@ -244,7 +252,7 @@ fn kept_seats(pupils: [Pupil]) -> List<Seat?> {
 fn find_seat(pupil: Pupil, place: Int, lowest: Int, neighbors: [Answers], limit: Tries?) -> Seat {
   claim if limit is some(tries) { puzzle.make.calls.size <= tries }
   claim if succeeds and limit is some(tries) { result.seed < lowest + tries }
-  claim if fails GaveUp(gave_up) { gave_up.place == place and limit is not none }
+  claim if fails Error.gave_up(reported, _) { reported == place and limit is not none }
 
   claim if succeeds {
     result.place == place and result.name == pupil.name and result.puzzle.level == pupil.level
@@ -263,7 +271,7 @@ fn find_seat(pupil: Pupil, place: Int, lowest: Int, neighbors: [Answers], limit:
 
   if pupil.level == :beginner
       and not beginner_answers.all.any(answers => fits(answers, neighbors)) {
-    fail NoPuzzleLeft { place }
+    fail Error.no_puzzle_left(place)
   }
 
   var seed = lowest, tries = 0
@@ -277,7 +285,7 @@ fn find_seat(pupil: Pupil, place: Int, lowest: Int, neighbors: [Answers], limit:
     }
 
     tries += 1
-    if tries == limit { fail GaveUp { place, tries } }
+    if tries == limit { fail Error.gave_up(place, tries) }
     seed = seed_after(seed, place)
   }
 }
@@ -286,4 +294,6 @@ fn fits(answers: Answers, neighbors: [Answers]) -> Bool {
   not neighbors.any(neighbor => clash(neighbor, answers))
 }
 
-fn seed_after(seed: Int, place: Int) -> Int { seed.checked_add(1) else fail OutOfSeeds { place } }
+fn seed_after(seed: Int, place: Int) -> Int {
+  seed.checked_add(1) else fail Error.out_of_seeds(place)
+}

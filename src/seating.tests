@@ -19,13 +19,13 @@ test "a seed is skipped if it clashes with one of the six pupils before, and no 
 test "a class may use the largest seed, but none above it" {
   last = Int.max_value()
   expect seeds(class_of(:beginner, [none]), last) == [last]
-  expect seeds(class_of(:beginner, [none, none]), last) fails OutOfSeeds { place: 2 }
+  expect seeds(class_of(:beginner, [none, none]), last) fails :out_of_seeds(place: 2)
 
   mixed = class_of(:beginner, [none]) + class_of(:intermediate, [none])
   expect seeds(mixed, last - 1) == [last - 1, last]
 
   // Ten seeds aren't enough for ten beginners, since some clash.
-  expect seeds(class_of(:beginner, List<Int?>.filled(10, none)), last - 9) fails OutOfSeeds { .. }
+  expect seeds(class_of(:beginner, List<Int?>.filled(10, none)), last - 9) fails :out_of_seeds(_)
 }
 
 test "a pupil with a number keeps that puzzle, and uses up no seed" {
@@ -33,7 +33,7 @@ test "a pupil with a number keeps that puzzle, and uses up no seed" {
 
   last = Int.max_value()
   expect seeds(class_of(:beginner, [1, none, 2]), last) == [1, last, 2]
-  expect seeds(class_of(:beginner, [none, 2, none]), last) fails OutOfSeeds { place: 3 }
+  expect seeds(class_of(:beginner, [none, 2, none]), last) fails :out_of_seeds(place: 3)
 }
 
 test "a seed is skipped if it clashes with a puzzle kept up to six places before or after" {
@@ -46,13 +46,10 @@ test "a seed is skipped if it clashes with a puzzle kept up to six places before
 }
 
 test "two kept puzzles that clash are refused, unless they're over six places apart" {
-  expect seeds(class_of(:beginner, [7, 7]), 1) fails KeptClash { earlier: 1, later: 2 }
+  expect seeds(class_of(:beginner, [7, 7]), 1) fails :kept_clash(earlier: 1, later: 2)
 
   between = List<Int?>.filled(5, none)
-  expect seeds(class_of(:beginner, [2] + between + [27]), 1) fails KeptClash {
-    earlier: 1,
-    later: 7,
-  }
+  expect seeds(class_of(:beginner, [2] + between + [27]), 1) fails :kept_clash(earlier: 1, later: 7)
 
   expect seeds(class_of(:beginner, [2] + between + [none, 27]), 1) == [2, 1, 3, 4, 8, 9, 20, 27]
 }
@@ -60,12 +57,18 @@ test "two kept puzzles that clash are refused, unless they're over six places ap
 // Intermediate 56 clashes with 55, and 57 doesn't.
 test "the limit counts the seed where a search starts, and the last one may still be dealt" {
   expect seeds(class_of(:intermediate, [55, none]), 55, 3) == [55, 57]
-  expect seeds(class_of(:intermediate, [55, none]), 55, 2) fails GaveUp { place: 2, tries: 2 }
-  expect seeds(class_of(:intermediate, [none, 55]), 55, 2) fails GaveUp { place: 1, tries: 2 }
+  expect seeds(class_of(:intermediate, [55, none]), 55, 2) fails :gave_up(place: 2, tries: 2)
+  expect seeds(class_of(:intermediate, [none, 55]), 55, 2) fails :gave_up(place: 1, tries: 2)
 
   last = Int.max_value()
-  expect seeds(class_of(:intermediate, [last, none]), last, 1) fails GaveUp { place: 2, tries: 1 }
-  expect seeds(class_of(:intermediate, [last, none]), last, 2) fails OutOfSeeds { place: 2 }
+  expect seeds(class_of(:intermediate, [last, none]), last, 1) fails :gave_up(place: 2, tries: 1)
+  expect seeds(class_of(:intermediate, [last, none]), last, 2) fails :out_of_seeds(place: 2)
+}
+
+// Only slow/long_search.sh gets this message from the program itself.
+test "a search that gives up says what to try next" {
+  expect "{Error.gave_up(place: 7, tries: 500)}"
+    == "none of 500 puzzles suits the pupil in place 7, so try another --seed, or drop a neighbor's number"
 }
 
 test "a beginner's search has no limit, and nor has one with no kept puzzle near" {
@@ -107,7 +110,7 @@ fn model_class(pupils: [Pupil], first_seed: Int, most_tries: Int) -> List<Int>? 
     start = seed
     while not placed.has(at) {
       if is_near_kept and pupil.level != :beginner and seed == start + most_tries {
-        fail GaveUp { place: at + 1, tries: most_tries }
+        fail Error.gave_up(place: at + 1, tries: most_tries)
       }
 
       made = puzzle.make(pupil.level, seed)
@@ -165,19 +168,15 @@ test "a class where some keep their puzzles gets the model's seeds, or its refus
 
   // Only a small limit is ever reached here.
   for most_tries in [500, 1 + Int(small) % 4] {
-    modeled = model_class(pupils, first, most_tries) catch gave_up {
-      expect deal(pupils, first, most_tries) fails GaveUp {
-        place: gave_up.place,
-        tries: most_tries,
-      }
-
+    modeled = model_class(pupils, first, most_tries) catch expected {
+      expect deal(pupils, first, most_tries) fails refusal and refusal == expected
       continue
     }
 
     if modeled is some(expected) {
       expect seeds(pupils, first, most_tries) == expected
     } else {
-      expect deal(pupils, first, most_tries) fails KeptClash { .. }
+      expect deal(pupils, first, most_tries) fails :kept_clash(_, _)
     }
   }
 }
