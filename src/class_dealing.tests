@@ -156,8 +156,8 @@ test "a class is refused if two neighbors keep puzzles that clash" with scenario
 
 // ---- A pupil between twelve kept puzzles
 
-// Between them, the twelve puzzles around Gus clash with all of a beginner's.
-const hemmed_in = """
+// Gus is a beginner, and between them the twelve puzzles around him clash with all of his.
+const around_gus = """
   Ada\t\t218
   Ben\t\t20
   Cleo\t\t155
@@ -175,16 +175,16 @@ const hemmed_in = """
 
 test "a class is refused if the kept puzzles leave a beginner none" with scenarios {
   with_tool(() => {
-    expect_refusal(hemmed_in, "every puzzle for the pupil in place 7 is too close to a neighbor's")
+    expect_refusal(around_gus, "every puzzle for the pupil in place 7 is too close to a neighbor's")
   })
 }
 
 test "a pupil is dealt a puzzle if even one pair of answers is left" with scenarios {
   set_time_limit(120s)
   with_tool(() => {
-    without_ada = run_class(hemmed_in.trim_prefix("Ada\t\t218"))
+    without_ada = run_class(around_gus.trim_prefix("Ada\t\t218"))
     expect without_ada.stdout.contains("\tGus\tbeginner\t92\t√900 = 30 cm\t√676 = 26 cm\t")
-    expect run_class(hemmed_in.replace("Gus", "Gus\tintermediate")).exit_code == 0
+    expect run_class(around_gus.replace("Gus", "Gus\tintermediate")).exit_code == 0
   })
 }
 

@@ -61,6 +61,8 @@ fn main() -> u8 {
 fn put_page(drawing: Html, out: Path?) { io.save_or_print(out, add => add(drawing.xml())) }
 
 fn make_class(names: Path, level: Level, first_seed: Int, out: Path?) {
+  // `deal` is proved to keep to whatever limit it's given, and teachers are promised this one. The
+  // number is spelled out, so that a slip in `search_limit` can't change it too.
   claim before seating.deal(_, _, most_tries) { most_tries == 500 }
 
   class = roster.parse(io.read_text(names), level)

@@ -5,6 +5,9 @@ import ./roster { Pupil }
 
 const neighbor_count = 6
 
+// How many seeds a search may try, if `is_search_limited`. For an expert that takes about a minute.
+const search_limit = 500
+
 // A pupil's sheet, key and line in the marking list are all made from their Seat.
 pub type Seat {
   pub readonly place: Int,
@@ -66,8 +69,8 @@ spec fn has_limit(pupils: [Pupil], at: Int) -> Bool {
     and any j in 0..pupils.size { at - 6 <= j <= at + 6 and pupils[j].number is not none }
 }
 
-// `most_tries` is the limit on a search that has one. Only tests lower it.
-pub fn deal(pupils: [Pupil], first_seed: Int, most_tries: Tries = 500) -> List<Seat> {
+// Only tests pass `most_tries`, to reach the limit quickly.
+pub fn deal(pupils: [Pupil], first_seed: Int, most_tries: Tries = search_limit) -> List<Seat> {
   claim if succeeds {
     result.size == pupils.size and every i, seat in result {
       seat.place == i + 1 and seat.name == pupils[i].name and seat.puzzle.level == pupils[i].level
@@ -185,7 +188,7 @@ pub fn deal(pupils: [Pupil], first_seed: Int, most_tries: Tries = 500) -> List<S
 
     place = at + 1
     lowest = if last_dealt is some(seed) { seed_after(seed, place) } else { first_seed }
-    limit: Tries? = if may_be_hemmed_in(pupils, at) { most_tries } else { none }
+    limit: Tries? = if is_search_limited(pupils, at) { most_tries } else { none }
     seat = find_seat(pupil, place, lowest, neighbors, limit)
     last_dealt = seat.seed
     seats.push(seat)
@@ -194,8 +197,10 @@ pub fn deal(pupils: [Pupil], first_seed: Int, most_tries: Tries = 500) -> List<S
   seats
 }
 
-// Kept puzzles may leave a pupil none, and only for a beginner can `find_seat` tell.
-fn may_be_hemmed_in(pupils: [Pupil], at: Int) -> Bool {
+// Returns true if the search for this pupil has a limit on its tries. Kept puzzles nearby may leave
+// them none, and the search would then never end. A beginner needs no limit, since their few
+// answers can all be checked beforehand.
+fn is_search_limited(pupils: [Pupil], at: Int) -> Bool {
   claim if pupils[at].number is none { result == has_limit(pupils, at) }
 
   nearby = pupils[max(at - neighbor_count, 0)..min(at + neighbor_count + 1, pupils.size)]
@@ -248,7 +253,8 @@ fn kept_seats(pupils: [Pupil]) -> List<Seat?> {
   seats
 }
 
-// Takes the first seed, from `lowest` up, whose puzzle clashes with no neighbor's.
+// Takes the first seed, from `lowest` up, whose puzzle clashes with no neighbor's. It refuses a
+// beginner at once if there's no such puzzle, and gives up if `limit` seeds have all clashed.
 fn find_seat(pupil: Pupil, place: Int, lowest: Int, neighbors: [Answers], limit: Tries?) -> Seat {
   claim if limit is some(tries) { puzzle.make.calls.size <= tries }
   claim if succeeds and limit is some(tries) { result.seed < lowest + tries }
@@ -269,8 +275,7 @@ fn find_seat(pupil: Pupil, place: Int, lowest: Int, neighbors: [Answers], limit:
     }
   }
 
-  if pupil.level == :beginner
-      and not beginner_answers.all.any(answers => fits(answers, neighbors)) {
+  if pupil.level == :beginner and not has_room_for_beginner(neighbors) {
     fail Error.no_puzzle_left(place)
   }
 
@@ -288,6 +293,10 @@ fn find_seat(pupil: Pupil, place: Int, lowest: Int, neighbors: [Answers], limit:
     if tries == limit { fail Error.gave_up(place, tries) }
     seed = seed_after(seed, place)
   }
+}
+
+fn has_room_for_beginner(neighbors: [Answers]) -> Bool {
+  beginner_answers.all.any(answers => fits(answers, neighbors))
 }
 
 fn fits(answers: Answers, neighbors: [Answers]) -> Bool {
