@@ -1,4 +1,6 @@
 // Deals puzzles to a class, so that nobody can copy an answer from a neighbor.
+part seating_rules
+
 import ./beginner_answers
 import ./puzzle { Answers, Puzzle, is_a_centimeter_less, saves_a_centimeter }
 import ./roster { Pupil }
@@ -39,18 +41,6 @@ pub Error is Shown {
 
 type Tries = Int where it >= 1
 
-// Returns true if the answers to question 1 are at least 1 cm apart, and so are those to
-// question 2.
-spec fn cannot_copy(a: Puzzle, b: Puzzle) -> Bool {
-  are_apart(a.obvious.squared_length(), b.obvious.squared_length())
-    and are_apart(a.winner.squared_length(), b.winner.squared_length())
-}
-
-spec fn are_apart(a: Int, b: Int) -> Bool {
-  opaque
-  is_a_centimeter_less(a, b) or is_a_centimeter_less(b, a)
-}
-
 // Returns true if two lengths, given as their squares, are less than 1 cm apart.
 fn are_close(a: Int, b: Int) -> Bool { not saves_a_centimeter(min(a, b), max(a, b)) }
 
@@ -60,66 +50,21 @@ fn clash(a: Answers, b: Answers) -> Bool {
   are_close(a.obvious, b.obvious) or are_close(a.winner, b.winner)
 }
 
-// Returns true if this is an intermediate or an expert who has to be dealt a puzzle, and has a kept
-// one within six places.
-spec fn has_limit(pupils: [Pupil], at: Int) -> Bool {
-  0 <= at < pupils.size
-    and pupils[at].number is none
-    and pupils[at].level != :beginner
-    and any j in 0..pupils.size { at - 6 <= j <= at + 6 and pupils[j].number is not none }
-}
-
+// Seats those who keep a puzzle, and then deals the others rising seeds that suit their neighbors.
 // Only tests pass `most_tries`, to reach the limit quickly.
 pub fn deal(pupils: [Pupil], first_seed: Int, most_tries: Tries = search_limit) -> List<Seat> {
   claim if succeeds {
-    result.size == pupils.size and every i, seat in result {
-      seat.place == i + 1 and seat.name == pupils[i].name and seat.puzzle.level == pupils[i].level
-    }
+    result.size == pupils.size and pupils_stay_in_order(pupils, result)
   }
 
-  // A pupil with a number is never handed any other puzzle.
-  claim if succeeds {
-    every i, pupil in pupils {
-      if pupil.number is some(number) {
-        result[i].seed == number and result[i].puzzle == puzzle.make(pupil.level, number)
-      }
-    }
-  }
+  claim if succeeds { numbered_puzzles_are_kept(pupils, result) }
+  claim if succeeds { starts_at(first_seed, pupils, result) }
+  claim if succeeds { none_is_dealt_below(first_seed, pupils, result) }
+  claim if succeeds { seeds_rise(pupils, result) }
+  claim if succeeds { neighbors_cannot_copy(result) }
 
-  claim if succeeds and pupils.size > 0 and pupils.all(pupil => pupil.number is none) {
-    result[0].seed == first_seed
-  }
-
-  claim if succeeds {
-    every i, pupil in pupils {
-      if pupil.number is none { result[i].seed >= first_seed }
-    }
-  }
-
-  claim if succeeds {
-    every i in 0..result.size, j in 0..i {
-      if pupils[j].number is none and pupils[i].number is none { result[j].seed < result[i].seed }
-    }
-  }
-
-  // This spells out its six, so that a slip in `neighbor_count` can't change it too.
-  claim if succeeds {
-    every i in 0..result.size, j in 0..i {
-      if i - j <= 6 { cannot_copy(result[j].puzzle, result[i].puzzle) }
-    }
-  }
-
-  // A search with a limit never gets past it, wherever it starts, and no other search gives up.
-  claim if succeeds {
-    every i in 0..result.size {
-      if has_limit(pupils, i) {
-        result[i].seed < first_seed + most_tries or any j in 0..i {
-          pupils[j].number is none and result[i].seed <= result[j].seed + most_tries
-        }
-      }
-    }
-  }
-
+  // A search with a limit keeps to it, even in a class that's refused, and no other one gives up.
+  claim if succeeds { seeds_are_within(most_tries, first_seed, pupils, result) }
   claim before find_seat(_, place, _, _, limit) {
     if has_limit(pupils, place - 1) { limit == most_tries }
   }
@@ -129,72 +74,53 @@ pub fn deal(pupils: [Pupil], first_seed: Int, most_tries: Tries = search_limit) 
   kept = kept_seats(pupils)
   var seats = List<Seat>(), last_dealt: Int? = none
   for at, pupil in pupils {
-    invariant seats.size == at
-    invariant last_dealt is none or at > 0
-    invariant if at > 0 and pupils.all(other => other.number is none) {
-      seats[0].seed == first_seed
-    }
-
-    invariant if last_dealt is some(seed) { seed >= first_seed }
-    invariant every j in 0..at {
-      if pupils[j].number is none {
-        last_dealt is some(seed) and first_seed <= seats[j].seed <= seed
-      }
-    }
-
-    invariant every j in 0..at {
-      if kept[j] is some(seat) { seats[j] == seat }
-    }
-
-    invariant if last_dealt is some(seed) {
-      any j in 0..at { pupils[j].number is none and seats[j].seed == seed }
-    }
-
-    invariant every i in 0..at {
-      if has_limit(pupils, i) {
-        seats[i].seed < first_seed + most_tries or any j in 0..i {
-          pupils[j].number is none and seats[i].seed <= seats[j].seed + most_tries
-        }
-      }
-    }
-
-    // Whoever is seated is already clear of the kept puzzles to come.
-    invariant every j in 0..at, i in at..kept.size {
-      if i - j <= neighbor_count and kept[i] is some(seat) {
-        cannot_copy(seats[j].puzzle, seat.puzzle)
-      }
-    }
-
-    invariant every i in 0..at, j in 0..i {
-      if i - j <= neighbor_count { cannot_copy(seats[j].puzzle, seats[i].puzzle) }
-    }
+    invariant seats.size == at and is_last_dealt(last_dealt, pupils, seats)
+    invariant pupils_stay_in_order(pupils, seats) and numbered_puzzles_are_kept(pupils, seats)
+    invariant starts_at(first_seed, pupils, seats) and seeds_rise(pupils, seats)
+    invariant none_is_dealt_below(first_seed, pupils, seats)
+    invariant neighbors_cannot_copy(seats) and are_clear_of_kept(seats, kept)
+    invariant seeds_are_within(most_tries, first_seed, pupils, seats)
 
     if kept[at] is some(seat) {
       seats.push(seat)
       continue
     }
 
-    // A kept puzzle can't give way, so those ahead have to be avoided too.
-    before = seats.last_items(neighbor_count).map(seat => seat.puzzle.answers())
-    ahead = kept[at + 1..].first_items(neighbor_count).filter_map(seat => seat?.puzzle.answers())
-    neighbors = before + ahead
-    prove every i in at + 1..kept.size {
-      if i - at <= neighbor_count and kept[i] is some(seat) { neighbors.has(seat.puzzle.answers()) }
-    } by {
-      if i - at <= neighbor_count {
-        prove kept[at + 1..].first_items(neighbor_count)[i - at - 1] == kept[i]
-      }
-    }
-
     place = at + 1
     lowest = if last_dealt is some(seed) { seed_after(seed, place) } else { first_seed }
     limit: Tries? = if is_search_limited(pupils, at) { most_tries } else { none }
-    seat = find_seat(pupil, place, lowest, neighbors, limit)
+    seat = find_seat(pupil, place, lowest, answers_to_avoid(seats, kept), limit)
     last_dealt = seat.seed
     seats.push(seat)
   }
 
   seats
+}
+
+// Returns the answers of the next pupil's neighbors. Those are the ones who are already seated, and
+// any ahead who keep a puzzle, since that can't give way.
+fn answers_to_avoid(seats: [Seat], kept: [Seat?]) -> List<Answers> {
+  require seats.size < kept.size
+
+  // No neighbor is left out, on either side.
+  claim every j, seat in seats {
+    if seats.size - j <= neighbor_count { result.has(seat.puzzle.answers()) }
+  }
+
+  claim every i in seats.size + 1..kept.size {
+    if i - seats.size <= neighbor_count and kept[i] is some(seat) {
+      result.has(seat.puzzle.answers())
+    }
+  } by {
+    if i - seats.size <= neighbor_count {
+      prove kept[seats.size + 1..].first_items(neighbor_count)[i - seats.size - 1] == kept[i]
+    }
+  }
+
+  at = seats.size
+  before = seats.last_items(neighbor_count).map(seat => seat.puzzle.answers())
+  ahead = kept[at + 1..].first_items(neighbor_count).filter_map(seat => seat?.puzzle.answers())
+  before + ahead
 }
 
 // Returns true if the search for this pupil has a limit on its tries. Kept puzzles nearby may leave
@@ -209,6 +135,7 @@ fn is_search_limited(pupils: [Pupil], at: Int) -> Bool {
 
 // Seats the pupils who have a number, and leaves the other places empty.
 fn kept_seats(pupils: [Pupil]) -> List<Seat?> {
+  // A place is filled just when its pupil has a number, and then with that puzzle.
   claim if succeeds {
     result.size == pupils.size and every i, pupil in pupils {
       result[i]?.seed == pupil.number
@@ -218,6 +145,7 @@ fn kept_seats(pupils: [Pupil]) -> List<Seat?> {
     }
   }
 
+  // Neighbors who both keep a puzzle can't copy.
   claim if succeeds {
     every i in 0..result.size, j in 0..i {
       if i - j <= neighbor_count and result[j] is some(a) and result[i] is some(b) {
@@ -225,6 +153,8 @@ fn kept_seats(pupils: [Pupil]) -> List<Seat?> {
       }
     }
   }
+
+  claim succeeds or fails Error.kept_clash(_, _)
 
   var seats = List<Seat?>()
   for at, pupil in pupils {
@@ -256,10 +186,12 @@ fn kept_seats(pupils: [Pupil]) -> List<Seat?> {
 // Takes the first seed, from `lowest` up, whose puzzle clashes with no neighbor's. It refuses a
 // beginner at once if there's no such puzzle, and gives up if `limit` seeds have all clashed.
 fn find_seat(pupil: Pupil, place: Int, lowest: Int, neighbors: [Answers], limit: Tries?) -> Seat {
+  // It keeps to its limit, and only gives up if it has one.
   claim if limit is some(tries) { puzzle.make.calls.size <= tries }
   claim if succeeds and limit is some(tries) { result.seed < lowest + tries }
   claim if fails Error.gave_up(reported, _) { reported == place and limit is not none }
 
+  // The seat is this pupil's, its seed is no lower than `lowest`, and no neighbor can copy from it.
   claim if succeeds {
     result.place == place and result.name == pupil.name and result.puzzle.level == pupil.level
   }
