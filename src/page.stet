@@ -1,11 +1,10 @@
-// What the sheet and the key have in common: their heading, their view of the tank and their words
-// for a scene.
+// What the sheet and the key have in common: their margins, their view of the tank, their heading
+// and a pupil's name tag.
 import markup
 import vectors { vec2 }
 import ./perspective { View }
 import ./puzzle { Level, Puzzle }
 import ./svg { Font, Frame, Pen }
-import ./tank { Face, Spot, Style, Tank }
 
 pub const left = 48.0
 pub const right = svg.page_width - left
@@ -48,36 +47,4 @@ pub fn name_tag(place: Int, name: Str) -> Html {
 table most_width(letter: Char) -> F64 {
   ' '..='\u{17f}' => 1.05
   else            => 1.8
-}
-
-pub fn describe_tank(tank: Tank) -> Text {
-  "The tank is {tank.length} cm long, {tank.depth} cm from front to back and {tank.height} cm high."
-}
-
-pub table describe_style(style: Style) -> Str {
-  :all_glass  => "Its four walls, its floor and its lid are all glass."
-  :open_top   => "Its four walls and its floor are glass, but it has no lid."
-  :sand_floor => "Its four walls and its lid are glass, but its floor is sand, which the gecko won't cross."
-}
-
-// Returns whichever of a face and its opposite is nearer to the spot, which is measured from there.
-pub fn nearer(tank: Tank, spot: Spot, face: Face) -> Face {
-  is_nearer = tank.distance(spot.point, face) <= tank.distance(spot.point, face.opposite())
-  if is_nearer { face } else { face.opposite() }
-}
-
-pub fn describe_spot(animal: Str, tank: Tank, spot: Spot) -> Text {
-  side = nearer(tank, spot, if spot.wall.axis == :x { :front } else { :left })
-  level = nearer(tank, spot, :floor)
-  along = "{tank.distance(spot.point, side)} cm from the {side.title}"
-  up = "{tank.distance(spot.point, level)} cm from the {if level == :floor { "bottom" } else { "top" }}"
-  "The {animal} is on the {spot.wall.title}, {along} and {up}."
-}
-
-test "a spot is measured from its two nearest edges" {
-  tank = Tank { length: 30, depth: 20, height: 10 }
-  expect describe_spot("gecko", tank, tank.spot(:back, 4, 7))
-    == "The gecko is on the back wall, 4 cm from the left wall and 3 cm from the top."
-  expect describe_spot("cricket", tank, tank.spot(:right, 18, 5))
-    == "The cricket is on the right wall, 2 cm from the back wall and 5 cm from the bottom."
 }

@@ -4,7 +4,7 @@ import vectors { vec2 }
 import ./page
 import ./puzzle { Puzzle }
 import ./svg { Font, Frame, Pen }
-import ./tank { Scene }
+import ./tank { Scene, Spot, Style, Tank }
 import ./wall_card
 
 pub fn draw(puzzle: Puzzle, seed: Int, name_tag: Html = "") -> Html {
@@ -35,13 +35,31 @@ pub fn draw(puzzle: Puzzle, seed: Int, name_tag: Html = "") -> Html {
 fn story(scene: Scene) -> Html {
   lines: List<Text> = [
     "A gecko wants to reach a cricket without leaving the glass. Measure from nose to nose.",
-    page.describe_tank(scene.tank),
-    page.describe_style(scene.tank.style),
-    page.describe_spot("gecko", scene.tank, scene.gecko),
-    page.describe_spot("cricket", scene.tank, scene.cricket),
+    describe_tank(scene.tank),
+    describe_style(scene.tank.style),
+    describe_spot("gecko", scene.tank, scene.gecko),
+    describe_spot("cricket", scene.tank, scene.cricket),
   ]
 
   svg.paragraph(vec2(page.left, 116.0), lines, Font { size: 15.0 })
+}
+
+fn describe_tank(tank: Tank) -> Text {
+  "The tank is {tank.length} cm long, {tank.depth} cm from front to back and {tank.height} cm high."
+}
+
+table describe_style(style: Style) -> Str {
+  :all_glass  => "Its four walls, its floor and its lid are all glass."
+  :open_top   => "Its four walls and its floor are glass, but it has no lid."
+  :sand_floor => "Its four walls and its lid are glass, but its floor is sand, which the gecko won't cross."
+}
+
+fn describe_spot(animal: Str, tank: Tank, spot: Spot) -> Text {
+  side = tank.nearer_face(spot, if spot.wall.axis == :x { :front } else { :left })
+  level = tank.nearer_face(spot, :floor)
+  along = "{tank.distance(spot.point, side)} cm from the {side.title}"
+  up = "{tank.distance(spot.point, level)} cm from the {if level == :floor { "bottom" } else { "top" }}"
+  "The {animal} is on the {spot.wall.title}, {along} and {up}."
 }
 
 fn questions(puzzle: Puzzle) -> Html {

@@ -13,6 +13,14 @@ test "the story and the picture both give the puzzle's tank" {
   DrawnTank(sheet.part(drawn_tank.on_sheet)).expect_shows(edition.scene)
 }
 
+test "a spot is measured from its two nearest edges" {
+  tank = Tank { length: 30, depth: 20, height: 10 }
+  expect describe_spot("gecko", tank, tank.spot(:back, 4, 7))
+    == "The gecko is on the back wall, 4 cm from the left wall and 3 cm from the top."
+  expect describe_spot("cricket", tank, tank.spot(:right, 18, 5))
+    == "The cricket is on the right wall, 2 cm from the back wall and 5 cm from the bottom."
+}
+
 // Returns the walls to the left and the right of this one, for someone who's outside the tank.
 fn flanks(wall: Face) -> (Face, Face) {
   match wall {

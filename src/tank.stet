@@ -82,6 +82,12 @@ pub fn Tank.spot(self, wall: Face, along: Int, up: Int) -> Spot {
   Spot { wall, point: Point { x, y, z: up } }
 }
 
+// Returns whichever of a face and its opposite is nearer to the spot, which is measured from there.
+pub fn Tank.nearer_face(self, spot: Spot, face: Face) -> Face {
+  is_nearer = @distance(spot.point, face) <= @distance(spot.point, face.opposite())
+  if is_nearer { face } else { face.opposite() }
+}
+
 // Returns true if the spot is on its wall and clear of that wall's edges.
 pub fn Tank.holds(self, spot: Spot) -> Bool {
   spot.wall.is_wall()

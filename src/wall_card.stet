@@ -2,7 +2,6 @@
 import markup
 import vectors { vec2 }
 import ./animals { Animal }
-import ./page
 import ./shapes
 import ./svg { Font, Frame, Pen }
 import ./tank { Scene }
@@ -22,7 +21,7 @@ pub fn draw(animal: Animal, scene: Scene, frame: Frame) -> Html {
   outline = shapes.corners(wall).map(corner => fit.to_page(corner))
 
   // The spot is measured from the nearest corner, just as the story measures it.
-  (side, level) = (page.nearer(tank, spot, wall.east), page.nearer(tank, spot, :floor))
+  (side, level) = (tank.nearer_face(spot, wall.east), tank.nearer_face(spot, :floor))
   nose = wall.place(tank, spot.point)
   at = fit.to_page(shapes.xy(nose))
   (bottom_left, top_right) = (outline[0], outline[2])
