@@ -39,14 +39,14 @@ fn reaches(line: Unfolding, at: Fraction, panel: Panel) -> Bool {
     and panel.low.y * at.whole <= y <= panel.high.y * at.whole
 }
 
-// Returns where the line comes level with a panel's edge.
-pub spec fn level_with(line: Unfolding, panel: Panel, edge: Heading) -> Ratio {
+// Returns where the line comes abreast of a panel's edge.
+pub spec fn abreast_of(line: Unfolding, panel: Panel, edge: Heading) -> Ratio {
   from = edge.measure(line.start)
   Ratio { part: panel.reach(edge) - from, whole: edge.measure(line.end) - from }
 }
 
 pub spec fn crosses_hinge(line: Unfolding, panel: Panel, next: Panel) -> Bool {
-  at = level_with(line, panel, panel.heading_to(next.face))
+  at = abreast_of(line, panel, panel.heading_to(next.face))
   0 <= at.part <= at.whole
     and at.whole > 0
     and is_on(line, at.part, at.whole, panel)

@@ -22,7 +22,7 @@ proof fn must_cross_hinge(line: Unfolding, i: Int) {
     // The gecko is short of the hinge, and the cricket is past it.
     staircase.advances(line, ahead, 0, i - 1)
     staircase.advances(line, ahead, i, line.panels.size - 1)
-    spec at = level_with(line, line.panels[i - 1], ahead)
+    spec at = abreast_of(line, line.panels[i - 1], ahead)
 
     cannot_overshoot(line, i, side)
     cannot_undershoot(line, i, side)
@@ -62,7 +62,7 @@ proof fn cannot_overshoot(line: Unfolding, i: Int, side: Heading) {
   require line.is_chain(), never_leaves(line), 1 <= i < line.panels.size
 
   spec ahead = step(line, i)
-  spec at = level_with(line, line.panels[i - 1], ahead)
+  spec at = abreast_of(line, line.panels[i - 1], ahead)
 
   require tends(line, ahead), tends(line, side), 0 < at.part < at.whole
 
@@ -96,7 +96,7 @@ proof fn cannot_undershoot(line: Unfolding, i: Int, side: Heading) {
   require line.is_chain(), never_leaves(line), 1 <= i < line.panels.size
 
   spec ahead = step(line, i)
-  spec at = level_with(line, line.panels[i - 1], ahead)
+  spec at = abreast_of(line, line.panels[i - 1], ahead)
 
   require tends(line, ahead), tends(line, side), 0 < at.part < at.whole
 

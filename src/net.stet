@@ -134,7 +134,7 @@ fn part_on(line: Unfolding, panel: Panel) -> (F64, F64)? {
 // The ways to write a face's name, from the best down. A narrow face may have no room for the
 // first.
 table Lettering | size: F64 | is_upward: Bool {
-  level         | 10.0      | false
+  horizontal    | 10.0      | false
   upward        | 10.0      | true
   small         | 8.0       | false
   small_upward  | 8.0       | true

@@ -38,8 +38,8 @@ fn edition(
   Edition { level, seed, scene: Scene { tank, gecko: spots[0], cricket: spots[1] } }
 }
 
-// Among these are keys with a tie (beginner 95), a level line (beginner 20), no line that leaves
-// the glass (beginner 19 and 78) and one that leaves it twice (intermediate 2).
+// Among these are keys with a tie (beginner 95), a horizontal line (beginner 20), no line that
+// leaves the glass (beginner 19 and 78) and one that leaves it twice (intermediate 2).
 pub fn editions() -> List<Edition> {
   [
     edition(:beginner, 1, [26, 23, 30], :sand_floor, (:right, 5, 24), (:back, 17, 28)),

@@ -56,9 +56,10 @@ table describe_style(style: Style) -> Str {
 
 fn describe_spot(animal: Str, tank: Tank, spot: Spot) -> Text {
   side = tank.nearer_face(spot, if spot.wall.axis == :x { :front } else { :left })
-  level = tank.nearer_face(spot, :floor)
+  floor_or_lid = tank.nearer_face(spot, :floor)
   along = "{tank.distance(spot.point, side)} cm from the {side.title}"
-  up = "{tank.distance(spot.point, level)} cm from the {if level == :floor { "bottom" } else { "top" }}"
+  edge = if floor_or_lid == :floor { "bottom" } else { "top" }
+  up = "{tank.distance(spot.point, floor_or_lid)} cm from the {edge}"
   "The {animal} is on the {spot.wall.title}, {along} and {up}."
 }
 

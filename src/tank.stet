@@ -77,8 +77,8 @@ pub fn Tank.spot(self, wall: Face, along: Int, up: Int) -> Spot {
   require wall.is_wall()
   claim result.wall == wall and @distance(result.point, wall) == 0
 
-  level = if wall.is_at_zero { 0 } else { @span(wall) }
-  (x, y) = if wall.axis == :x { (level, along) } else { (along, level) }
+  wall_at = if wall.is_at_zero { 0 } else { @span(wall) }
+  (x, y) = if wall.axis == :x { (wall_at, along) } else { (along, wall_at) }
   Spot { wall, point: Point { x, y, z: up } }
 }
 

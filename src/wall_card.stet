@@ -21,17 +21,18 @@ pub fn draw(animal: Animal, scene: Scene, frame: Frame) -> Html {
   outline = shapes.corners(wall).map(corner => fit.to_page(corner))
 
   // The spot is measured from the nearest corner, just as the story measures it.
-  (side, level) = (tank.nearer_face(spot, wall.east), tank.nearer_face(spot, :floor))
+  side = tank.nearer_face(spot, wall.east)
+  floor_or_lid = tank.nearer_face(spot, :floor)
   nose = wall.place(tank, spot.point)
   at = fit.to_page(shapes.xy(nose))
   (bottom_left, top_right) = (outline[0], outline[2])
   corner = vec2(
     if side == wall.east { top_right.x } else { bottom_left.x },
-    if level == :lid { top_right.y } else { bottom_left.y },
+    if floor_or_lid == :lid { top_right.y } else { bottom_left.y },
   )
 
-  (on_side, on_level) = (vec2(corner.x, at.y), vec2(at.x, corner.y))
-  names_y = if level == :lid { bottom_left.y + 15.0 } else { top_right.y - 7.0 }
+  (on_side, on_floor_or_lid) = (vec2(corner.x, at.y), vec2(at.x, corner.y))
+  names_y = if floor_or_lid == :lid { bottom_left.y + 15.0 } else { top_right.y - 7.0 }
   Html.join([
     svg.text(
       vec2(room.center().x, top_right.y - 38.0),
@@ -40,9 +41,9 @@ pub fn draw(animal: Animal, scene: Scene, frame: Frame) -> Html {
     ),
     svg.fill(outline, animal.pale),
     svg.stroke(outline + [outline[0]], Pen { width: 1.2 }),
-    svg.stroke([on_side, at, on_level], Pen { dashes: "2 3" }),
-    svg.measure(corner, on_level, room.center(), "{tank.distance(spot.point, side)} cm"),
-    svg.measure(corner, on_side, room.center(), "{tank.distance(spot.point, level)} cm"),
+    svg.stroke([on_side, at, on_floor_or_lid], Pen { dashes: "2 3" }),
+    svg.measure(corner, on_floor_or_lid, room.center(), "{tank.distance(spot.point, side)} cm"),
+    svg.measure(corner, on_side, room.center(), "{tank.distance(spot.point, floor_or_lid)} cm"),
     svg.text(
       vec2(room.center().x, names_y),
       "← {wall.east.opposite().name} · {wall.east.name} →",
