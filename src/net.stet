@@ -46,16 +46,35 @@ fn pieces(from: Int, to: Int, cuts: [Int]) -> List<Int> {
   List.filled_by(stops.size - 1, i => stops[i + 1] - stops[i])
 }
 
-pub fn Layout.draw(self, line: Unfolding, pen: Pen) -> Html {
-  (start, end) = (@to_page(shapes.xy(line.start)), @to_page(shapes.xy(line.end)))
-  corner = vec2(end.x, start.y)
-  last = line.panels.size - 1
+// A part of the picture, and the paper that it takes up, which the faces' names keep clear of.
+data Layer { drawn: Html, marks: List<Mark> }
 
+pub fn Layout.draw(self, line: Unfolding, pen: Pen) -> Html {
+  animals = @draw_animals(line)
+  straight = @draw_line(line, pen)
+  triangle = @draw_triangle(line, pen.color)
+  names = @draw_names(line, animals.marks + straight.marks + triangle.marks)
+  Html.join([
+    @draw_faces(line),
+    animals.drawn,
+    straight.drawn,
+    @draw_gaps(line),
+    triangle.drawn,
+    names,
+  ])
+}
+
+// Returns where the line starts and ends on the page.
+fn Layout.ends(self, line: Unfolding) -> (Xy, Xy) {
+  (@to_page(shapes.xy(line.start)), @to_page(shapes.xy(line.end)))
+}
+
+fn Layout.draw_faces(self, line: Unfolding) -> Html {
   var drawn: Html = ""
   for i, panel in line.panels {
     tint: Str = if i == 0 {
       Animal.gecko.pale
-    } else if i == last {
+    } else if i == line.panels.size - 1 {
       Animal.cricket.pale
     } else {
       "#e6f4f9"
@@ -66,39 +85,53 @@ pub fn Layout.draw(self, line: Unfolding, pen: Pen) -> Html {
     drawn.add(svg.stroke(outline + [outline[0]], Pen { width: 0.8 }))
   }
 
-  var marks = List<Mark>()
-  for figure in [
-    Animal.gecko.figure(line.panels[0], line.start, point => @to_page(point)),
-    Animal.cricket.figure(line.panels[last], line.end, point => @to_page(point)),
-  ] {
-    drawn.add(figure.draw())
-    marks.append(figure.marks())
-  }
-
-  drawn.add(svg.stroke([start, end], pen))
-  marks.push(Mark { from: start, to: end, reach: vec2(1.5, 1.5) })
-  for (from, to) in gaps(line) {
-    drawn.add(svg.stroke([start.mix(end, from), start.mix(end, to)], Pen {
-      color: off_glass_color,
-      width: 4.0,
-    }))
-  }
-
-  (across, up) = @sides(line)
-  if across.sum() > 0 and up.sum() > 0 {
-    drawn.add(svg.stroke([start, corner, end], Pen { color: pen.color, width: 0.9, dashes: "2 3" }))
-    for (from, third, length) in [(start, end, across.sum()), (end, start, up.sum())] {
-      at = beside(from, corner, third)
-      drawn.add(side_length(at, length, pen.color))
-      marks.push(Mark { from, to: corner, reach: vec2(0.5, 0.5) })
-      marks.push(Mark { from: at, to: at, reach: number_reach(length) })
-    }
-  }
-
-  // The names come last, so that they can keep clear of all the rest.
-  for panel in line.panels { drawn.add(face_name(panel, @outline(panel), marks)) }
-
   drawn
+}
+
+fn Layout.draw_animals(self, line: Unfolding) -> Layer {
+  last = line.panels.size - 1
+  gecko = Animal.gecko.figure(line.panels[0], line.start, point => @to_page(point))
+  cricket = Animal.cricket.figure(line.panels[last], line.end, point => @to_page(point))
+  Layer { drawn: Html.join([gecko.draw(), cricket.draw()]), marks: gecko.marks() + cricket.marks() }
+}
+
+fn Layout.draw_line(self, line: Unfolding, pen: Pen) -> Layer {
+  (start, end) = @ends(line)
+  mark = Mark { from: start, to: end, reach: vec2(1.5, 1.5) }
+  Layer { drawn: svg.stroke([start, end], pen), marks: [mark] }
+}
+
+// Draws the parts of the line that are off the glass, in red.
+fn Layout.draw_gaps(self, line: Unfolding) -> Html {
+  (start, end) = @ends(line)
+  pen = Pen { color: off_glass_color, width: 4.0 }
+  Html.join(
+    gaps(line).map(((from, to)) => svg.stroke([start.mix(end, from), start.mix(end, to)], pen))
+  )
+}
+
+// Draws the triangle's two short sides, with their lengths. A line that runs straight across or
+// straight up has no triangle.
+fn Layout.draw_triangle(self, line: Unfolding, color: Str) -> Layer {
+  (across, up) = @sides(line)
+  if across.sum() == 0 or up.sum() == 0 { return Layer { drawn: "", marks: [] } }
+
+  (start, end) = @ends(line)
+  corner = vec2(end.x, start.y)
+  var drawn = svg.stroke([start, corner, end], Pen { color, width: 0.9, dashes: "2 3" })
+  var marks = List<Mark>()
+  for (from, third, length) in [(start, end, across.sum()), (end, start, up.sum())] {
+    at = beside(from, corner, third)
+    drawn.add(side_length(at, length, color))
+    marks.push(Mark { from, to: corner, reach: vec2(0.5, 0.5) })
+    marks.push(Mark { from: at, to: at, reach: number_reach(length) })
+  }
+
+  Layer { drawn, marks }
+}
+
+fn Layout.draw_names(self, line: Unfolding, marks: [Mark]) -> Html {
+  Html.join(line.panels.map(panel => face_name(panel, @outline(panel), marks)))
 }
 
 // Returns the stretches of the line that are on no face, as fractions of the whole line.
