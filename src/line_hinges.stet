@@ -73,7 +73,6 @@ proof fn cannot_overshoot(line: Unfolding, i: Int, side: Heading) {
     prove line.panels[i - 1].is_hinged_to(line.panels[i])
     prove 0 <= near.part <= near.whole and near.whole > 0
     prove is_past(line, near, line.panels[i - 1], side)
-    prove is_past(line, near, line.panels[i], ahead.reversed())
     prove every j, panel in line.panels { not is_on(line, near.part, near.whole, panel) } by {
       if j < i {
         staircase.advances(line, side, j, i - 1)
