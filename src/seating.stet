@@ -75,6 +75,8 @@ pub fn deal(pupils: [Pupil], first_seed: Int, most_tries: Tries = search_limit) 
   var seats = List<Seat>(), last_dealt: Int? = none
   for at, pupil in pupils {
     invariant seats.size == at and is_last_dealt(last_dealt, pupils, seats)
+
+    // Every rule holds of the seats so far. The prover can find most of these itself, but slowly.
     invariant pupils_stay_in_order(pupils, seats) and numbered_puzzles_are_kept(pupils, seats)
     invariant starts_at(first_seed, pupils, seats) and seeds_rise(pupils, seats)
     invariant none_is_dealt_below(first_seed, pupils, seats)
@@ -110,10 +112,6 @@ fn answers_to_avoid(seats: [Seat], kept: [Seat?]) -> List<Answers> {
   claim every i in seats.size + 1..kept.size {
     if i - seats.size <= neighbor_count and kept[i] is some(seat) {
       result.has(seat.puzzle.answers())
-    }
-  } by {
-    if i - seats.size <= neighbor_count {
-      prove kept[seats.size + 1..].first_items(neighbor_count)[i - seats.size - 1] == kept[i]
     }
   }
 
