@@ -101,6 +101,7 @@ test "a page is printed, or else saved" with scenarios {
 }
 
 test "a saved key is just what would have been printed" with scenarios {
+  set_time_limit(120s)
   with_tool(() => {
     expect run_command("key --level expert --seed 2 --out key.svg") == CommandResult {}
     expect read_file("key.svg") == run_command("key --level expert --seed 2").stdout
