@@ -92,6 +92,7 @@ pub fn deal(pupils: [Pupil], first_seed: Int, most_tries: Tries = search_limit) 
     lowest = if last_dealt is some(seed) { seed_after(seed, place) } else { first_seed }
     limit: Tries? = if is_search_limited(pupils, at) { most_tries } else { none }
     seat = find_seat(pupil, place, lowest, answers_to_avoid(seats, kept), limit)
+    proof being_apart_is_mutual()  // So the kept puzzles ahead are clear of this one too.
     last_dealt = seat.seed
     seats.push(seat)
   }

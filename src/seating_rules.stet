@@ -55,6 +55,10 @@ spec fn are_apart(a: Int, b: Int) -> Bool {
   is_a_centimeter_less(a, b) or is_a_centimeter_less(b, a)
 }
 
+proof fn being_apart_is_mutual() {
+  claim every a: Int, b: Int { are_apart(a, b) == are_apart(b, a) }
+}
+
 // Returns true if this is an intermediate or an expert who has to be dealt a puzzle, and has a kept
 // one within six places.
 spec fn has_limit(pupils: [Pupil], at: Int) -> Bool {
