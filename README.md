@@ -114,7 +114,7 @@ There are four reasons, and the message names the places concerned.
   drop a number.
 - The kept puzzles nearby leave a beginner no puzzle at all. Move a pupil, or drop a number.
 - An intermediate or an expert has a kept puzzle within six places, on either side, and none of 500
-  seeds fits, counting the one where their search starts. For an expert that takes about a minute. Try
+  seeds fits, counting the one where their search starts. For an expert that takes a minute or two. Try
   another `--seed`, or drop a neighbor's number. Other searches have no limit.
 - A pupil would need a seed above the largest. Start from a lower `--seed`.
 

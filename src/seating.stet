@@ -7,7 +7,7 @@ import ./roster { Pupil }
 
 const neighbor_count = 6
 
-// How many seeds a search may try, if `is_search_limited`. For an expert that takes about a minute.
+// How many seeds a search may try, if `is_search_limited`. An expert's take a minute or two.
 const search_limit = 500
 
 // A pupil's sheet, key and line in the marking list are all made from their Seat.
