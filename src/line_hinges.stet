@@ -85,7 +85,7 @@ proof fn cannot_overshoot(line: Unfolding, i: Int, side: Heading) {
       }
     }
 
-    prove not is_on_a_face(line, near)
+    prove not is_on_a_face(line, near)  // So the line would leave its faces, which it never does.
   }
 }
 
@@ -120,7 +120,7 @@ proof fn cannot_undershoot(line: Unfolding, i: Int, side: Heading) {
       }
     }
 
-    prove not is_on_a_face(line, near)
+    prove not is_on_a_face(line, near)  // So the line would leave its faces, which it never does.
   }
 }
 
